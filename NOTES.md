@@ -1,0 +1,19 @@
+# Notes
+
+## Open questions
+- **What if a burn goes wrong?** The spec gives an update two endings, and says that an abandoned one
+  leaves the fuses alone. So once its mask is handed out, an update can only end as burned. If the row
+  then reads back wrong, or can't be read, it still ends, and the tool gets a failure that says so.
+- **May an update repair a damaged row?** The spec says which versions such a row can reach, but not
+  whether to plan for them. We do, with the same confirmation as for any other update.
+
+## Rules that must always hold
+1. A row reads as version n exactly when its lowest n fuses are burned and no others. Any other row
+   is reported as damaged, with its lowest gap.
+2. The versions that a row is said to reach are exactly those that burning more fuses can give.
+3. A mask never includes a fuse that's already burned.
+4. Burning a mask leaves exactly the pattern of the target version.
+5. No plan lowers the version, or asks for more than 128.
+6. There's no mask until the new image has been written to the spare slot, and that slot has booted
+   and reported healthy.
+7. Every started update ends either burned or abandoned, and an abandoned one leaves the fuses alone.
