@@ -1,0 +1,14 @@
+// Reads the security version from a row of 128 one-time fuses, and plans the burn that raises it.
+
+pub module
+
+must be proved
+must not panic
+
+import ./row
+
+pub type Row = row.Row
+pub type Version = row.Version
+pub type Position = row.Position
+pub type Reading = row.Reading
+pub type Damage = row.Damage

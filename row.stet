@@ -1,0 +1,59 @@
+// A row of 128 one-time fuses, and the security version that it holds.
+import u128 { U128 }
+
+pub const fuse_count = 128
+
+// Version n means that the lowest n fuses are burned, and no others.
+pub type Version = Int where 0 <= it <= fuse_count
+
+// A fuse's place in the row. The lowest is 0.
+pub type Position = Int where 0 <= it < fuse_count
+
+// Bit i is set if fuse i is burned. Any 128 bits are a row, though most are damaged ones.
+pub data Row { bits: U128 }
+
+pub type Reading = intact(Version) | damaged(Damage)
+
+pub data Damage {
+  // The lowest unburned fuse that has a burned one above it.
+  lowest_gap: Position,
+}
+
+pub fn Row.decode(self) -> Reading {
+  claim match result {
+    :intact(version) => is_pattern(@bits, version)
+    :damaged(damage) => is_lowest_gap(@bits, damage.lowest_gap)
+  }
+
+  lowest_unburned = @bits.bit_not().trailing_zeros()
+  if lowest_unburned == @bits.bit_width() { return :intact(lowest_unburned) }
+
+  // The highest burned fuse is above the gap.
+  spec highest = @bits.bit_width() - 1
+  prove lowest_unburned < highest < 128 and has_fuse(@bits, highest)
+  prove any i in 0..128 { i > lowest_unburned and has_fuse(@bits, i) }
+  :damaged(Damage { lowest_gap: lowest_unburned })
+}
+
+// The claims are written in these terms, which go one fuse at a time and share nothing with the
+// code.
+
+pub spec fn has_fuse(bits: U128, position: Int) -> Bool {
+  if 0 <= position < 64 {
+    ((bits.low >> position) & 1) == 1
+  } else {
+    64 <= position < 128 and ((bits.high >> (position - 64)) & 1) == 1
+  }
+}
+
+pub spec fn is_pattern(bits: U128, version: Int) -> Bool {
+  0 <= version <= 128 and every i in 0..128 { has_fuse(bits, i) == (i < version) }
+}
+
+pub spec fn is_lowest_gap(bits: U128, gap: Int) -> Bool {
+  not has_fuse(bits, gap)
+    and (every i in 0..128 {
+      if i < gap { has_fuse(bits, i) }
+    })
+    and any i in 0..128 { i > gap and has_fuse(bits, i) }
+}

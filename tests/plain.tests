@@ -1,0 +1,41 @@
+// A plain model of the row, written from the spec's words. It goes one fuse at a time, and calls
+// none of the package's functions.
+import fuses { Row }
+import u128 { U128 }
+
+pub fn row_of(burned: [Int]) -> Row {
+  var bits = U128 {}
+  for position in burned {
+    if position < 64 {
+      bits.low |= u64(1) << position
+    } else {
+      bits.high |= u64(1) << (position - 64)
+    }
+  }
+
+  Row { bits }
+}
+
+pub fn is_burned(bits: U128, position: Int) -> Bool {
+  word = if position < 64 { bits.low } else { bits.high }
+  ((word >> (position % 64)) & 1) == 1
+}
+
+// Returns the positions of the burned fuses, lowest first.
+pub fn burned_in(bits: U128) -> List<Int> { span(0, 128).filter(i => is_burned(bits, i)) }
+
+pub fn span(from: Int, to: Int) -> List<Int> { List.filled_by(to - from, i => from + i) }
+
+pub fn at_version(version: Int) -> Row { row_of(span(0, version)) }
+
+pub fn lowest_gap(row: Row) -> Int? {
+  burned = burned_in(row.bits)
+  span(0, 128).first_where(i => not burned.has(i) and burned.any(above => above > i))
+}
+
+// Random bits nearly always have a gap near the bottom, so this makes rows that are almost intact.
+pub data WornRow { version: fuses.Version, flipped: List<fuses.Position> }
+
+pub fn WornRow.row(self) -> Row {
+  row_of(span(0, 128).filter(i => (i < @version) != @flipped.has(i)))
+}
