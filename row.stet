@@ -17,22 +17,42 @@ pub type Reading = intact(Version) | damaged(Damage)
 pub data Damage {
   // The lowest unburned fuse that has a burned one above it.
   lowest_gap: Position,
+
+  // Burning more fuses can reach this version and each one above it, but none below.
+  lowest_reachable: Version,
 }
 
 pub fn Row.decode(self) -> Reading {
   claim match result {
     :intact(version) => is_pattern(@bits, version)
-    :damaged(damage) => is_lowest_gap(@bits, damage.lowest_gap)
+    :damaged(damage) =>
+      is_lowest_gap(@bits, damage.lowest_gap) and damage.lowest_reachable == @lowest_reachable()
   }
 
   lowest_unburned = @bits.bit_not().trailing_zeros()
-  if lowest_unburned == @bits.bit_width() { return :intact(lowest_unburned) }
+  if lowest_unburned == @lowest_reachable() { return :intact(lowest_unburned) }
 
   // The highest burned fuse is above the gap.
-  spec highest = @bits.bit_width() - 1
+  spec highest = @lowest_reachable() - 1
   prove lowest_unburned < highest < 128 and has_fuse(@bits, highest)
   prove any i in 0..128 { i > lowest_unburned and has_fuse(@bits, i) }
-  :damaged(Damage { lowest_gap: lowest_unburned })
+  :damaged(Damage { lowest_gap: lowest_unburned, lowest_reachable: @lowest_reachable() })
+}
+
+// A fuse can't be unburned, so a version has to cover the highest one that's burned. For an intact
+// row, this is its own version.
+pub fn Row.lowest_reachable(self) -> Version {
+  claim is_reachable(@bits, result)
+  claim result == 0 or has_fuse(@bits, result - 1)
+
+  @bits.bit_width()
+}
+
+// Says whether burning more fuses, or none, can leave the row at exactly this version.
+pub fn Row.can_reach(self, version: Int) -> Bool {
+  claim result == is_reachable(@bits, version)
+
+  @lowest_reachable() <= version <= fuse_count
 }
 
 // The claims are written in these terms, which go one fuse at a time and share nothing with the
@@ -56,4 +76,11 @@ pub spec fn is_lowest_gap(bits: U128, gap: Int) -> Bool {
       if i < gap { has_fuse(bits, i) }
     })
     and any i in 0..128 { i > gap and has_fuse(bits, i) }
+}
+
+// Every fuse that's burned is part of the version's pattern.
+pub spec fn is_reachable(bits: U128, version: Int) -> Bool {
+  0 <= version <= 128 and every i in 0..128 {
+    if has_fuse(bits, i) { i < version }
+  }
 }

@@ -33,6 +33,11 @@ pub fn lowest_gap(row: Row) -> Int? {
   span(0, 128).first_where(i => not burned.has(i) and burned.any(above => above > i))
 }
 
+pub fn reachable_versions(row: Row) -> List<Int> {
+  burned = burned_in(row.bits)
+  span(0, 129).filter(version => burned.all(position => position < version))
+}
+
 // Random bits nearly always have a gap near the bottom, so this makes rows that are almost intact.
 pub data WornRow { version: fuses.Version, flipped: List<fuses.Position> }
 
