@@ -12,3 +12,4 @@ pub type Version = row.Version
 pub type Position = row.Position
 pub type Reading = row.Reading
 pub type Damage = row.Damage
+pub type WrongSize = row.WrongSize

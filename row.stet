@@ -2,6 +2,7 @@
 import u128 { U128 }
 
 pub const fuse_count = 128
+const row_bytes = fuse_count / 8
 
 // Version n means that the lowest n fuses are burned, and no others.
 pub type Version = Int where 0 <= it <= fuse_count
@@ -20,6 +21,31 @@ pub data Damage {
 
   // Burning more fuses can reach this version and each one above it, but none below.
   lowest_reachable: Version,
+}
+
+// A short read isn't padded, since the fuses that it missed would pass for unburned ones.
+pub data WrongSize { size: Size }
+
+WrongSize is Shown {
+  fn text(self) -> Text { "a fuse row has {row_bytes} bytes, but this one has {@size}" }
+}
+
+// Reads a raw row whose first byte holds fuses 0 to 7, with fuse 0 as its lowest bit.
+pub fn Row.from_le_bytes(bytes: [u8]) -> Row fails WrongSize {
+  claim succeeds == (bytes.size == 16)
+  claim if succeeds { result.bits.le_bytes()[..] == bytes }
+
+  if bytes.size != row_bytes { fail WrongSize { size: bytes.size } }
+  Row { bits: U128 { high: bytes.load_le64(8), low: bytes.load_le64(0) } }
+}
+
+// Reads a raw row whose last byte holds fuses 0 to 7, with fuse 0 as its lowest bit.
+pub fn Row.from_be_bytes(bytes: [u8]) -> Row fails WrongSize {
+  claim succeeds == (bytes.size == 16)
+  claim if succeeds { result.bits.be_bytes()[..] == bytes }
+
+  if bytes.size != row_bytes { fail WrongSize { size: bytes.size } }
+  Row { bits: U128 { high: bytes.load_be64(0), low: bytes.load_be64(8) } }
 }
 
 pub fn Row.decode(self) -> Reading {
