@@ -6,6 +6,7 @@ must be proved
 must not panic
 
 import ./row
+import ./update
 
 pub type Row = row.Row
 pub type Version = row.Version
@@ -13,3 +14,7 @@ pub type Position = row.Position
 pub type Reading = row.Reading
 pub type Damage = row.Damage
 pub type WrongSize = row.WrongSize
+
+pub type Slot = update.Slot
+pub type Update = update.Update
+pub type Refusal = update.Refusal
