@@ -16,5 +16,6 @@ pub type Damage = row.Damage
 pub type WrongSize = row.WrongSize
 
 pub type Slot = update.Slot
+pub type BootReport = update.BootReport
 pub type Update = update.Update
 pub type Refusal = update.Refusal
