@@ -19,3 +19,6 @@ pub type Slot = update.Slot
 pub type BootReport = update.BootReport
 pub type Update = update.Update
 pub type Refusal = update.Refusal
+pub type Plan = update.Plan
+pub type Burn = update.Burn
+pub type Misburn = update.Misburn

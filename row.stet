@@ -81,6 +81,25 @@ pub fn Row.can_reach(self, version: Int) -> Bool {
   @lowest_reachable() <= version <= fuse_count
 }
 
+// Returns the row that a burn leaves if every fuse in the mask takes.
+pub fn Row.after_burning(self, mask: U128) -> Row {
+  claim every i in 0..128 {
+    has_fuse(result.bits, i) == (has_fuse(@bits, i) or has_fuse(mask, i))
+  }
+
+  Row { bits: @bits.bit_or(mask) }
+}
+
+// Returns the fuses of a version's pattern that the row lacks. This isn't a method, and isn't
+// exported, so the package's users can only get a mask from a confirmed update.
+pub fn missing_fuses(row: Row, version: Version) -> U128 {
+  claim every i in 0..128 {
+    has_fuse(result, i) == (i < version and not has_fuse(row.bits, i))
+  }
+
+  u128.max_value.shr(fuse_count - version).bit_and(row.bits.bit_not())
+}
+
 // The claims are written in these terms, which go one fuse at a time and share nothing with the
 // code.
 

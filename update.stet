@@ -1,5 +1,6 @@
 // A firmware update, from its start until it's burned or abandoned.
-import ./row { Row, Version, fuse_count, is_reachable }
+import u128 { U128 }
+import ./row { Row, Version, fuse_count, has_fuse, is_pattern, is_reachable, missing_fuses }
 
 pub type Slot = a | b
 
@@ -12,7 +13,7 @@ pub fn Slot.other(self) -> Slot {
 // What the board said after a boot. `version` is the security version of the image that's running.
 pub data BootReport { slot: Slot, version: Int, is_healthy: Bool }
 
-// Why an update can't start, or isn't confirmed.
+// Why an update can't start, or can't have a mask.
 pub type Refusal =
   | too_high(Int)          // This holds the target.
   | too_low(Int, Version)  // This holds the target, and the lowest version that the row can reach.
@@ -21,6 +22,8 @@ pub type Refusal =
   | wrong_slot        // The board fell back to the old slot.
   | wrong_image(Int)  // This holds the version that booted.
   | unhealthy
+  // A fuse that was burned reads as unburned, so a read was bad or the board changed.
+  | fuse_cleared
 
 Refusal is Shown {
   fn text(self) -> Text {
@@ -33,6 +36,7 @@ Refusal is Shown {
       :wrong_slot => "the board booted the old slot"
       :wrong_image(version) => "the new slot booted version {version}, which isn't the target"
       :unhealthy => "the new image reported that it isn't healthy"
+      :fuse_cleared => "a fuse that was burned now reads as unburned"
     }
   }
 }
@@ -49,6 +53,31 @@ pub unique type Update {
   claim every method {
     @spare == old @spare and @target == old @target and @row_at_start == old @row_at_start
   }
+
+// An update whose mask has been handed out. Fuses may have been burned, so it can't be abandoned.
+pub unique type Burn {
+  pub readonly mask: U128,
+  pub readonly target: Version,
+  pub readonly row: Row,  // The row that the mask was planned for.
+} must finish
+  // The mask has no fuse that's already burned, and burning it leaves exactly the target's pattern.
+  claim every i in 0..128 { not (has_fuse(@mask, i) and has_fuse(@row.bits, i)) }
+  claim is_pattern(@row.after_burning(@mask).bits, @target)
+
+// A refusal gives the update back, to be tried again or abandoned.
+pub type Plan = ready(Burn) | refused(Update, Refusal)
+
+// Why a burn can't be shown to have worked.
+pub type Misburn = not_read_back | wrong_row(Row)
+
+Misburn is Shown {
+  fn text(self) -> Text {
+    match self {
+      :not_read_back => "the fuses weren't read back after the burn"
+      :wrong_row(row) => "the burn left the fuses at 0x{row.bits.hex(32)}, which isn't the target"
+    }
+  }
+}
 
 // Starts an update to an image whose security version is `target`. A target that the fuses can't
 // reach is refused here, before the tool overwrites the spare slot.
@@ -97,7 +126,50 @@ pub fn Update.why_unconfirmed(self) -> Refusal? {
 // Ends the update without a mask.
 pub fn Update.abandon(take self) { Update { .. } = take self }
 
+// Plans the burn, if the new slot is confirmed. The board has rebooted since the update started, so
+// `row` should be a fresh read.
+pub fn Update.plan_burn(take self, row: Row) -> Plan {
+  claim (result is :ready(_))
+    == ((old self).is_confirmed() and is_plannable(old @row_at_start, row, old @target))
+  claim match result {
+    :ready(burn) => burn.target == old @target and burn.row == row
+    :refused(update, _) => identical(update, old self)
+  }
+
+  if (@why_unconfirmed() else row_refusal(@row_at_start, row, @target)) is some(refusal) {
+    return :refused(take self, refusal)
+  }
+
+  Update { target, .. } = take self
+  :ready(Burn { mask: missing_fuses(row, target), target, row })
+}
+
+fn row_refusal(earlier: Row, row: Row, target: Version) -> Refusal? {
+  claim (result is none) == is_plannable(earlier, row, target)
+
+  if row.after_burning(earlier.bits) != row { return :fuse_cleared }
+  if not row.can_reach(target) { return :too_low(target, row.lowest_reachable()) }
+  none
+}
+
+// Ends the update as burned, even if it fails. `read_back` is the row as it was read after the
+// burn, or none if it couldn't be read.
+pub fn Burn.finish(take self, read_back: Row?) fails Misburn {
+  claim succeeds == (read_back is some(row) and is_pattern(row.bits, old @target))
+
+  Burn { target, .. } = take self
+  row = read_back else fail :not_read_back
+  if row.decode() != :intact(target) { fail :wrong_row(row) }
+}
+
 // The latest boot since the image was written was of that image, in the spare slot, and healthy.
 pub spec fn Update.is_confirmed(self) -> Bool {
   @stage == :booted(BootReport { slot: @spare, version: @target, is_healthy: true })
+}
+
+// The row still has every fuse that an earlier read showed, and can still reach the target.
+pub spec fn is_plannable(earlier: Row, row: Row, target: Int) -> Bool {
+  is_reachable(row.bits, target) and every i in 0..128 {
+    if has_fuse(earlier.bits, i) { has_fuse(row.bits, i) }
+  }
 }

@@ -1,0 +1,95 @@
+import fuses { BootReport, Burn, Misburn, Plan, Row, Update }
+import u128 { U128 }
+import ./plain { WornRow, at_version, burned_in, row_of, span }
+
+test "the mask from any version to any other is the fuses between them" {
+  for from in 0..=128 {
+    for to in from..=128 {
+      expect mask_for(at_version(from), to) == row_of(span(from, to)).bits
+    }
+  }
+}
+
+test "the mask for a damaged row fills its gaps" {
+  expect burned_in(mask_for(row_of([0, 2, 5]), 8)) == [1, 3, 4, 6, 7]
+}
+
+test "a mask is what the plain model says is missing" (worn: WornRow, pick: u8) {
+  row = worn.row()
+  targets = plain.reachable_versions(row)
+  target = targets[Int(pick) % targets.size]
+  mask = mask_for(row, target)
+  expect burned_in(mask) == span(0, target).filter(i => not plain.is_burned(row.bits, i))
+  expect row.after_burning(mask) == at_version(target)
+}
+
+test "a refused update can be confirmed and planned again" {
+  row = at_version(3)
+  match Update.start(row, 5, running: :a).plan_burn(row) {
+    :ready(burn) => {
+      burn.finish(none)
+      panic("an unconfirmed update got a mask")
+    }
+    :refused(update, refusal) => {
+      mask = mask_of(confirmed(update).plan_burn(row))
+      expect refusal == :not_written and burned_in(mask) == [3, 4]
+    }
+  }
+}
+
+test "a fuse that was burned during the update is left out of the mask" {
+  expect burned_in(mask_of(plan(at_version(3), row_of([0, 1, 2, 4]), 6))) == [3, 5]
+}
+
+test "there's no mask if the row passed the target during the update" {
+  expect mask_of(plan(at_version(3), at_version(6), 5)) fails :too_low(5, 6)
+}
+
+test "there's no mask if a burned fuse now reads as unburned" {
+  later = each(at_version(0), at_version(2), row_of([0, 2, 3]))
+  expect mask_of(plan(at_version(3), later, 5)) fails :fuse_cleared
+}
+
+test "a burn only succeeds if the row reads back as the target" {
+  burn_from_3_to_5().finish(at_version(5))
+  expect burn_from_3_to_5().finish(none) fails :not_read_back
+
+  wrong = each(at_version(3), at_version(4), at_version(6), row_of([0, 1, 2, 4]))
+  expect burn_from_3_to_5().finish(wrong) fails :wrong_row(wrong)
+}
+
+expect "{Misburn.wrong_row(row_of([0, 1, 2, 4]))}"
+  == "the burn left the fuses at 0x00000000000000000000000000000017, which isn't the target"
+
+fn confirmed(take update: Update) -> Update {
+  update.record_written()
+  update.record_boot(BootReport { slot: update.spare, version: update.target, is_healthy: true })
+  update
+}
+
+fn plan(row_at_start: Row, row_now: Row, target: Int) -> Plan {
+  confirmed(Update.start(row_at_start, target, running: :a)).plan_burn(row_now)
+}
+
+// If the plan was refused, this abandons the update and fails with the reason.
+fn burn_of(take plan: Plan) -> Burn {
+  match take plan {
+    :ready(burn) => burn
+    :refused(update, refusal) => {
+      update.abandon()
+      fail refusal
+    }
+  }
+}
+
+fn mask_of(take plan: Plan) -> U128 {
+  burn = burn_of(plan)
+  mask = burn.mask
+  read_back = burn.row.after_burning(mask)
+  burn.finish(read_back)
+  mask
+}
+
+fn mask_for(row: Row, target: Int) -> U128 { mask_of(plan(row, row, target)) }
+
+fn burn_from_3_to_5() -> Burn { burn_of(plan(at_version(3), at_version(3), 5)) }
