@@ -152,6 +152,17 @@ fn row_refusal(earlier: Row, row: Row, target: Version) -> Refusal? {
   none
 }
 
+// Plans again from a fresh read, after a burn that left some fuses unburned. The new mask has just
+// those, and is zero if there are none.
+pub fn Burn.replan(edit self, row: Row) fails Refusal {
+  claim succeeds == is_plannable(old @row, row, old @target)
+  claim if succeeds { @row == row and @target == old @target } else { identical(self, old self) }
+
+  if row_refusal(@row, row, @target) is some(refusal) { fail refusal }
+  @mask = missing_fuses(row, @target)
+  @row = row
+}
+
 // Ends the update as burned, even if it fails. `read_back` is the row as it was read after the
 // burn, or none if it couldn't be read.
 pub fn Burn.finish(take self, read_back: Row?) fails Misburn {

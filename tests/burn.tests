@@ -1,4 +1,4 @@
-import fuses { BootReport, Burn, Misburn, Plan, Row, Update }
+import fuses { BootReport, Burn, Misburn, Plan, Refusal, Row, Update }
 import u128 { U128 }
 import ./plain { WornRow, at_version, burned_in, row_of, span }
 
@@ -58,6 +58,23 @@ test "a burn only succeeds if the row reads back as the target" {
   expect burn_from_3_to_5().finish(wrong) fails :wrong_row(wrong)
 }
 
+test "after a partial burn, the new mask has only the fuses that didn't take" {
+  (read_back, left) = each(
+    (at_version(3), span(3, 5)),
+    (row_of([0, 1, 2, 4]), span(3, 4)),
+    (at_version(5), span(5, 5)),
+  )
+  expect replanned([read_back]) == (left, none)
+}
+
+test "a burn that overshot can't be planned again, and keeps its mask" {
+  expect replanned([row_of([0, 1, 2, 7])]) == ([3, 4], :too_low(5, 8))
+}
+
+test "a fuse that took is never planned again, even if a later read misses it" {
+  expect replanned([at_version(4), at_version(3)]) == ([4], :fuse_cleared)
+}
+
 expect "{Misburn.wrong_row(row_of([0, 1, 2, 4]))}"
   == "the burn left the fuses at 0x00000000000000000000000000000017, which isn't the target"
 
@@ -93,3 +110,15 @@ fn mask_of(take plan: Plan) -> U128 {
 fn mask_for(row: Row, target: Int) -> U128 { mask_of(plan(row, row, target)) }
 
 fn burn_from_3_to_5() -> Burn { burn_of(plan(at_version(3), at_version(3), 5)) }
+
+// Returns the mask after planning again from each read, and the last refusal if there was one.
+fn replanned(reads: [Row]) -> (List<Int>, Refusal?) {
+  var burn = burn_from_3_to_5(), refusal: Refusal? = none
+  for row in reads {
+    burn.replan(row) catch e { refusal = e }
+  }
+
+  mask = burn.mask
+  burn.finish(at_version(5))
+  (burned_in(mask), refusal)
+}
