@@ -173,6 +173,8 @@ pub fn Burn.finish(take self, read_back: Row?) fails Misburn {
   if row.decode() != :intact(target) { fail :wrong_row(row) }
 }
 
+pub spec fn Update.is_written(self) -> Bool { @stage is not :started }
+
 // The latest boot since the image was written was of that image, in the spare slot, and healthy.
 pub spec fn Update.is_confirmed(self) -> Bool {
   @stage == :booted(BootReport { slot: @spare, version: @target, is_healthy: true })
