@@ -17,3 +17,12 @@
 6. There's no mask until the new image has been written to the spare slot, and that slot has booted
    and reported healthy.
 7. Every started update ends either burned or abandoned, and an abandoned one leaves the fuses alone.
+
+## Other rules
+- Fuses are numbered from 0, so the lowest gap is from 0 to 126.
+- An update may keep the row's version. It still has to be confirmed, and its mask is zero.
+- A boot of any version but the target confirms nothing, even a higher one.
+- Writing the image again, or a later bad boot, takes a confirmation away.
+- A plan is refused if a fuse that was burned at the start now reads as unburned. Planning again is
+  refused in the same way, against the row of the last plan.
+- Updates don't know about each other, so a tool must run one at a time on each board.

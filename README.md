@@ -1,2 +1,76 @@
 # fuses
-Reads a firmware's security version from a row of 128 one-time fuses, and plans the burn that raises it.
+A package for update tools whose board keeps its firmware's security version in a row of 128 one-time
+fuses. Version n means that the lowest n fuses are burned. The package decodes a row, follows an
+update, and hands back the burn mask once the new slot has booted and reported healthy. Your tool does
+all the talking to the board.
+
+Add it with `stet add DIR board/fuses`, where DIR is this folder.
+
+```stet
+import board/fuses { BootReport, Row, Update }
+
+fn main() {
+  raw: [u8; 16] = [0b111, 0, 0, 0, 0, 0, 0, 0, 0, 0, 0, 0, 0, 0, 0, 0]
+  row = Row.from_le_bytes(raw)
+  Console.print("{row.decode()}")  // intact(3)
+
+  var update = Update.start(row, 5, running: :a)
+
+  // Write the new image to update.spare, boot it, and pass on what the board says.
+  update.record_written()
+  update.record_boot(BootReport { slot: :b, version: 5, is_healthy: true })
+
+  // Read the row again for this call.
+  match update.plan_burn(row) {
+    :ready(burn) => {
+      // Make the new slot the default, burn the mask, and read the row back.
+      Console.print("0x{burn.mask.hex(1)}")  // 0x18
+      read_back = row.after_burning(burn.mask)
+      burn.finish(read_back)
+    }
+    :refused(refused, reason) => {
+      refused.abandon()
+      fail reason
+    }
+  }
+}
+```
+
+demo/main.stet is a whole tool for a simulated board, with a rollback, a weak fuse and a repair.
+`stet build demo/main.stet -o tmp/demo` builds it.
+
+| Call | What it does |
+|-|-|
+| `Row.from_le_bytes(bytes)`, `Row.from_be_bytes(bytes)` | Read exactly 16 bytes. `Row { bits }` takes a `U128`, whose bit i is fuse i. |
+| `row.decode()` | Returns `:intact(version)`, or `:damaged(damage)` with its `lowest_gap` and `lowest_reachable`. |
+| `row.lowest_reachable()`, `row.can_reach(version)` | Say which versions burning can give: all from the lowest to 128. |
+| `row.after_burning(mask)` | Returns the row that a perfect burn would leave. |
+| `Update.start(row, target, running)` | Starts an update of the slot that isn't running. It fails if the row can't reach the target. |
+| `update.record_written()`, `update.record_boot(report)` | Record what happened. |
+| `update.why_unconfirmed()` | Says what stands in the way, or returns none once the slot is confirmed. |
+| `update.plan_burn(row)` | Returns `:ready(burn)`, or `:refused(update, reason)` to try again or abandon. |
+| `update.abandon()` | Ends the update with no mask. |
+| `burn.mask`, `burn.replan(row)` | Give the fuses to burn, and narrow them to those that didn't take. |
+| `burn.finish(read_back)` | Ends the update as burned. It fails unless the row read back as the target. Pass none if it couldn't be read. |
+
+## What's proved
+These hold for every row and every target.
+- A row reads as version n exactly when its lowest n fuses are burned and no others. Any other row
+  reads as damaged, with its lowest gap.
+- The versions that a row is said to reach are exactly those that some burn gives.
+- A mask has no fuse that's burned in the row that it was planned for, and burning it on that row leaves
+  exactly the target's pattern. That goes for a mask that's planned again, too.
+- No plan lowers the version, or goes above 128.
+- There's a mask only if the image was recorded as written, and the latest boot since then was of the
+  spare slot, at the target version, and healthy. Such an update does get its mask, if the row can reach
+  the target and hasn't changed.
+- `finish` succeeds exactly when the row that it's given is the target's pattern.
+- A raw row is accepted exactly when it has 16 bytes, and converts back to the same bytes.
+- No call panics.
+
+The compiler rejects a program that drops an update without burning or abandoning it, abandons one whose
+mask is out, or makes or alters a `Burn` itself. A panic in your tool or a power cut can still lose an
+update, since it's only in memory. Start a new one from the row as it then reads.
+
+Which reason a refusal or a failure gives is only tested. The package has to trust the rows and
+the boot reports that you give it.
