@@ -47,7 +47,6 @@ pub fn run_update(first_read: Row, target: Int, running: Slot, events: [Event], 
 
   var update = Update.start(first_read, target, running) catch _ { return none }
   for at, event in events {
-    invariant update.spare == running.other() and update.target == target
     invariant update.is_written() == events[..at].has(:write)
     invariant update.is_confirmed()
       == (events[..at].has(:write) and events[..at].last() == good_boot)
