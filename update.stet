@@ -58,11 +58,19 @@ pub unique type Update {
 pub unique type Burn {
   pub readonly mask: U128,
   pub readonly target: Version,
-  pub readonly row: Row,  // The row that the mask was planned for.
+  pub readonly row: Row,  // The latest read, which the mask is for.
+  seen: Row,              // Every fuse that any read has shown burned.
 } must finish
-  // The mask has no fuse that's already burned, and burning it leaves exactly the target's pattern.
+  // The mask has no fuse that's already burned, whichever read showed it.
   claim every i in 0..128 { not (has_fuse(@mask, i) and has_fuse(@row.bits, i)) }
-  claim is_pattern(@row.after_burning(@mask).bits, @target)
+  claim every i in 0..128 { not (has_fuse(@mask, i) and has_fuse(@seen.bits, i)) }
+
+  // Burning it leaves exactly the target's pattern. If the latest read was refused, it's empty.
+  claim if is_plannable(@seen, @row, @target) {
+    is_pattern(@row.after_burning(@mask).bits, @target)
+  } else {
+    @mask == u128.zero
+  }
 
 // A refusal gives the update back, to be tried again or abandoned.
 pub type Plan = ready(Burn) | refused(Update, Refusal)
@@ -141,7 +149,7 @@ pub fn Update.plan_burn(take self, row: Row) -> Plan {
   }
 
   Update { target, .. } = take self
-  :ready(Burn { mask: missing_fuses(row, target), target, row })
+  :ready(Burn { mask: missing_fuses(row, target), target, row, seen: row })
 }
 
 fn row_refusal(earlier: Row, row: Row, target: Version) -> Refusal? {
@@ -153,14 +161,22 @@ fn row_refusal(earlier: Row, row: Row, target: Version) -> Refusal? {
 }
 
 // Plans again from a fresh read, after a burn that left some fuses unburned. The new mask has just
-// those, and is zero if there are none.
+// those, and is zero if there are none. A refusal also makes it zero, since the old mask may have
+// fuses that this read shows burned.
 pub fn Burn.replan(edit self, row: Row) fails Refusal {
-  claim succeeds == is_plannable(old @row, row, old @target)
-  claim if succeeds { @row == row and @target == old @target } else { identical(self, old self) }
+  claim succeeds == is_plannable(old @seen, row, old @target)
+  claim @row == row and @seen == (old @seen).after_burning(row.bits) and @target == old @target
+  claim if succeeds {
+    is_pattern(row.after_burning(@mask).bits, @target)
+  } else {
+    @mask == u128.zero
+  }
 
-  if row_refusal(@row, row, @target) is some(refusal) { fail refusal }
-  @mask = missing_fuses(row, @target)
+  refusal = row_refusal(@seen, row, @target)
   @row = row
+  @seen = @seen.after_burning(row.bits)
+  @mask = if refusal is none { missing_fuses(row, @target) } else { u128.zero }
+  if refusal is some(reason) { fail reason }
 }
 
 // Ends the update as burned, even if it fails. `read_back` is the row as it was read after the

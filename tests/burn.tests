@@ -67,12 +67,30 @@ test "after a partial burn, the new mask has only the fuses that didn't take" {
   expect replanned([read_back]) == (left, none)
 }
 
-test "a burn that overshot can't be planned again, and keeps its mask" {
-  expect replanned([row_of([0, 1, 2, 7])]) == ([3, 4], :too_low(5, 8))
+test "a burn that overshot can't be planned again, and loses its mask" {
+  expect replanned([row_of([0, 1, 2, 7])]) == ([], :too_low(5, 8))
+}
+
+test "a refused read leaves no mask with a fuse that it showed burned" {
+  var burn = burn_of(plan(at_version(3), at_version(3), 6))
+  read_back = Row { bits: U128 { low: 0x20f } }
+  burn.replan(read_back) catch _ {}
+  mask = burn.mask
+  expect burn.finish(read_back) fails :wrong_row(read_back)
+  expect mask == u128.zero
 }
 
 test "a fuse that took is never planned again, even if a later read misses it" {
-  expect replanned([at_version(4), at_version(3)]) == ([4], :fuse_cleared)
+  expect replanned([at_version(4), at_version(3)]) == ([], :fuse_cleared)
+}
+
+test "a fuse is never planned again, even if only a refused read showed it burned" {
+  refused = each(row_of([0, 1, 2, 3, 9]), row_of([0, 1, 3]))
+  expect replanned([refused, at_version(3)]) == ([], :fuse_cleared)
+}
+
+test "a good read after one that missed a fuse brings the mask back" {
+  expect replanned([at_version(4), at_version(3), at_version(4)]) == ([4], :fuse_cleared)
 }
 
 expect "{Misburn.wrong_row(row_of([0, 1, 2, 4]))}"
