@@ -23,7 +23,7 @@
 - An update may keep the row's version. It still has to be confirmed, and its mask is zero.
 - A boot of any version but the target confirms nothing, even a higher one.
 - Writing the image again, or a later bad boot, takes a confirmation away.
-- A plan is refused if a fuse that was burned at the start now reads as unburned. Planning again is
-  refused in the same way, against every read since the mask was handed out, even a refused one.
+- A plan, first or repeated, is refused if a fuse reads as unburned that any earlier read in that
+  update showed burned, even a refused read.
 - If planning again is refused, the mask is zero until a later read is accepted.
 - Updates don't know about each other, so a tool must run one at a time on each board.

@@ -47,11 +47,11 @@ type Stage = started | written | booted(BootReport)
 pub unique type Update {
   pub readonly spare: Slot,
   pub readonly target: Version,
-  row_at_start: Row,
+  seen: Row,  // Every fuse that any read has shown burned.
   stage: Stage,
 } must finish
   claim every method {
-    @spare == old @spare and @target == old @target and @row_at_start == old @row_at_start
+    @spare == old @spare and @target == old @target and @seen == old @seen
   }
 
 // An update whose mask has been handed out. Fuses may have been burned, so it can't be abandoned.
@@ -92,14 +92,14 @@ Misburn is Shown {
 pub fn Update.start(row: Row, target: Int, running: Slot) -> Update fails Refusal {
   claim succeeds == is_reachable(row.bits, target)
   claim if succeeds {
-    result.target == target and result.spare != running and result.row_at_start == row
+    result.target == target and result.spare != running and result.seen == row
   }
 
   claim if succeeds { result.stage is :started }
 
   if target > fuse_count { fail :too_high(target) }
   if not row.can_reach(target) { fail :too_low(target, row.lowest_reachable()) }
-  Update { spare: running.other(), target, row_at_start: row, stage: :started }
+  Update { spare: running.other(), target, seen: row, stage: :started }
 }
 
 // Records that the new image is in the spare slot. Any earlier boot was of what the slot held
@@ -135,16 +135,23 @@ pub fn Update.why_unconfirmed(self) -> Refusal? {
 pub fn Update.abandon(take self) { Update { .. } = take self }
 
 // Plans the burn, if the new slot is confirmed. The board has rebooted since the update started, so
-// `row` should be a fresh read.
+// `row` should be a fresh read. Its burned fuses are remembered even if the plan is refused.
 pub fn Update.plan_burn(take self, row: Row) -> Plan {
   claim (result is :ready(_))
-    == ((old self).is_confirmed() and is_plannable(old @row_at_start, row, old @target))
+    == ((old self).is_confirmed() and is_plannable(old @seen, row, old @target))
   claim match result {
-    :ready(burn) => burn.target == old @target and burn.row == row
-    :refused(update, _) => identical(update, old self)
+    :ready(burn) => burn.target == old @target
+      and burn.row == row
+      and burn.seen == row
+      and is_pattern(row.after_burning(burn.mask).bits, burn.target)
+    :refused(update, _) => update.seen == (old @seen).after_burning(row.bits)
+      and update.spare == old @spare
+      and update.target == old @target
+      and update.stage == old @stage
   }
 
-  if (@why_unconfirmed() else row_refusal(@row_at_start, row, @target)) is some(refusal) {
+  if (@why_unconfirmed() else row_refusal(@seen, row, @target)) is some(refusal) {
+    @seen = @seen.after_burning(row.bits)
     return :refused(take self, refusal)
   }
 
@@ -196,7 +203,7 @@ pub spec fn Update.is_confirmed(self) -> Bool {
   @stage == :booted(BootReport { slot: @spare, version: @target, is_healthy: true })
 }
 
-// The row still has every fuse that an earlier read showed, and can still reach the target.
+// The row still has every fuse that the earlier reads showed, and can still reach the target.
 pub spec fn is_plannable(earlier: Row, row: Row, target: Int) -> Bool {
   is_reachable(row.bits, target) and every i in 0..128 {
     if has_fuse(earlier.bits, i) { has_fuse(row.bits, i) }

@@ -50,6 +50,20 @@ test "there's no mask if a burned fuse now reads as unburned" {
   expect mask_of(plan(at_version(3), later, 5)) fails :fuse_cleared
 }
 
+test "a plan remembers the fuses that a refused plan read as burned" {
+  unconfirmed = after_refusal(Update.start(at_version(3), 6, running: :a), at_version(4))
+  expect mask_of(confirmed(unconfirmed).plan_burn(at_version(3))) fails :fuse_cleared
+
+  refused = each(row_of([0, 1, 2, 3, 9]), row_of([0, 1, 3]))
+  update = after_refusal(confirmed(Update.start(at_version(3), 6, running: :a)), refused)
+  expect mask_of(update.plan_burn(at_version(3))) fails :fuse_cleared
+}
+
+test "a good read after one that missed a fuse gets the mask" {
+  update = after_refusal(confirmed(Update.start(at_version(3), 5, running: :a)), at_version(0))
+  expect burned_in(mask_of(update.plan_burn(at_version(3)))) == [3, 4]
+}
+
 test "a burn only succeeds if the row reads back as the target" {
   burn_from_3_to_5().finish(at_version(5))
   expect burn_from_3_to_5().finish(none) fails :not_read_back
@@ -104,6 +118,16 @@ fn confirmed(take update: Update) -> Update {
 
 fn plan(row_at_start: Row, row_now: Row, target: Int) -> Plan {
   confirmed(Update.start(row_at_start, target, running: :a)).plan_burn(row_now)
+}
+
+fn after_refusal(take update: Update, row: Row) -> Update {
+  match update.plan_burn(row) {
+    :ready(burn) => {
+      burn.finish(none) catch _ {}
+      panic("the plan wasn't refused")
+    }
+    :refused(refused, _) => refused
+  }
 }
 
 // If the plan was refused, this abandons the update and fails with the reason.
