@@ -1,8 +1,8 @@
 // Rules that span several calls, in the terms that a user of the package sees. This file is only
 // here for its proofs.
 import u128 { U128 }
-import ./row { Row, Version, missing_fuses }
-import ./update { BootReport, Slot, Update }
+import ./row { Row, Version, has_fuse, is_pattern, is_reachable, missing_fuses }
+import ./update { BootReport, Burn, Slot, Update, is_plannable }
 
 // No burn at all, planned or not, gives a version that the row was said not to reach.
 pub proof fn nothing_else_is_reachable(row: Row, mask: U128) {
@@ -67,5 +67,97 @@ pub fn run_update(first_read: Row, target: Int, running: Slot, events: [Event], 
       refused.abandon()
       none
     }
+  }
+}
+
+type Progress = waiting(Update) | burning(Burn)
+
+// Confirms an update, and plans it from each read in turn, whatever is refused on the way: by
+// `plan_burn` until there's a mask, and then by `replan`. Returns the mask that the tool is left
+// holding, which is zero if it never got one.
+pub fn mask_after_reads(first_read: Row, target: Int, reads: [Row]) -> U128 {
+  spec is_last_good = reads.last() is some(last)
+    and is_reachable(last.bits, target)
+    and covers(last, first_read)
+    and every row in reads { covers(last, row) }
+
+  // No fuse is burned twice.
+  claim shares_no_fuse(result, first_read)
+  claim every row in reads { shares_no_fuse(result, row) }
+
+  // Burning the mask never leaves the board, as it last read, at anything but the target.
+  claim if result != u128.zero {
+    reads.last() is some(row) and is_pattern(row.after_burning(result).bits, target)
+  }
+
+  // A read that has every fuse seen so far, and can reach the target, always gets its whole mask.
+  claim if is_last_good {
+    reads.last() is some(row) and is_pattern(row.after_burning(result).bits, target)
+  }
+
+  var update = Update.start(first_read, target, running: :a) catch _ { return u128.zero }
+  update.record_written()
+  update.record_boot(BootReport { slot: update.spare, version: target, is_healthy: true })
+
+  var progress = Progress.waiting(take update)
+  for at, row in reads {
+    invariant covers(progress.fuses_seen(), first_read)
+    invariant every earlier in reads[..at] { covers(progress.fuses_seen(), earlier) }
+    invariant if is_last_good {
+      reads.last() is some(last) and covers(last, progress.fuses_seen())
+    }
+
+    invariant match progress {
+      :waiting(waiting) => waiting.target == target
+        and waiting.is_confirmed()
+        and (at == 0 or not is_plannable(waiting.fuses_seen(), reads[at - 1], target))
+      :burning(burn) => burn.target == target and at > 0 and burn.row == reads[at - 1]
+    }
+
+    progress = plan_from(take progress, row)
+  }
+
+  match take progress {
+    :waiting(waiting) => {
+      waiting.abandon()
+      u128.zero
+    }
+    :burning(burn) => {
+      mask = burn.mask
+      burn.finish(none) catch _ {}
+      mask
+    }
+  }
+}
+
+fn plan_from(take progress: Progress, row: Row) -> Progress {
+  match take progress {
+    :waiting(update) => match update.plan_burn(row) {
+      :ready(burn) => :burning(burn)
+      :refused(refused, _) => :waiting(refused)
+    }
+    :burning(planned) => {
+      var burn = take planned
+      burn.replan(row) catch _ {}
+      :burning(burn)
+    }
+  }
+}
+
+spec fn Progress.fuses_seen(self) -> Row {
+  match self {
+    :waiting(update) => update.fuses_seen()
+    :burning(burn) => burn.fuses_seen()
+  }
+}
+
+spec fn shares_no_fuse(mask: U128, row: Row) -> Bool {
+  every i in 0..128 { not (has_fuse(mask, i) and has_fuse(row.bits, i)) }
+}
+
+// Every fuse that's burned in `earlier` is burned in `row`.
+spec fn covers(row: Row, earlier: Row) -> Bool {
+  every i in 0..128 {
+    if has_fuse(earlier.bits, i) { has_fuse(row.bits, i) }
   }
 }

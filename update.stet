@@ -196,6 +196,10 @@ pub fn Burn.finish(take self, read_back: Row?) fails Misburn {
   if row.decode() != :intact(target) { fail :wrong_row(row) }
 }
 
+pub spec fn Update.fuses_seen(self) -> Row { @seen }
+
+pub spec fn Burn.fuses_seen(self) -> Row { @seen }
+
 pub spec fn Update.is_written(self) -> Bool { @stage is not :started }
 
 // The latest boot since the image was written was of that image, in the spare slot, and healthy.
