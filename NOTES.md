@@ -26,4 +26,6 @@
 - A plan, first or repeated, is refused if a fuse reads as unburned that any earlier read in that
   update showed burned, even a refused read.
 - If planning again is refused, the mask is zero until a later read is accepted.
+- When several reasons to refuse a plan apply, it gives the first of `not_written`, `not_booted`,
+  `wrong_slot`, `wrong_image`, `unhealthy`, `fuse_cleared` and `too_low`.
 - Updates don't know about each other, so a tool must run one at a time on each board.

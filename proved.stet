@@ -1,7 +1,7 @@
 // Rules that span several calls, in the terms that a user of the package sees. This file is only
 // here for its proofs.
 import u128 { U128 }
-import ./row { Row, Version, has_fuse, is_pattern, is_reachable, missing_fuses }
+import ./row { Row, Version, covers, has_fuse, is_pattern, is_reachable, missing_fuses }
 import ./update { BootReport, Burn, Slot, Update, is_plannable }
 
 // No burn at all, planned or not, gives a version that the row was said not to reach.
@@ -153,11 +153,4 @@ spec fn Progress.fuses_seen(self) -> Row {
 
 spec fn shares_no_fuse(mask: U128, row: Row) -> Bool {
   every i in 0..128 { not (has_fuse(mask, i) and has_fuse(row.bits, i)) }
-}
-
-// Every fuse that's burned in `earlier` is burned in `row`.
-spec fn covers(row: Row, earlier: Row) -> Bool {
-  every i in 0..128 {
-    if has_fuse(earlier.bits, i) { has_fuse(row.bits, i) }
-  }
 }

@@ -34,6 +34,7 @@ WrongSize is Shown {
 pub fn Row.from_le_bytes(bytes: [u8]) -> Row fails WrongSize {
   claim succeeds == (bytes.size == 16)
   claim if succeeds { result.bits.le_bytes()[..] == bytes }
+  claim if fails WrongSize(wrong) { wrong.size == bytes.size }
 
   if bytes.size != row_bytes { fail WrongSize { size: bytes.size } }
   Row { bits: U128 { high: bytes.load_le64(8), low: bytes.load_le64(0) } }
@@ -43,6 +44,7 @@ pub fn Row.from_le_bytes(bytes: [u8]) -> Row fails WrongSize {
 pub fn Row.from_be_bytes(bytes: [u8]) -> Row fails WrongSize {
   claim succeeds == (bytes.size == 16)
   claim if succeeds { result.bits.be_bytes()[..] == bytes }
+  claim if fails WrongSize(wrong) { wrong.size == bytes.size }
 
   if bytes.size != row_bytes { fail WrongSize { size: bytes.size } }
   Row { bits: U128 { high: bytes.load_be64(0), low: bytes.load_be64(8) } }
@@ -127,5 +129,12 @@ pub spec fn is_lowest_gap(bits: U128, gap: Int) -> Bool {
 pub spec fn is_reachable(bits: U128, version: Int) -> Bool {
   0 <= version <= 128 and every i in 0..128 {
     if has_fuse(bits, i) { i < version }
+  }
+}
+
+// Every fuse that's burned in `earlier` is burned in `row`.
+pub spec fn covers(row: Row, earlier: Row) -> Bool {
+  every i in 0..128 {
+    if has_fuse(earlier.bits, i) { has_fuse(row.bits, i) }
   }
 }

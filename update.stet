@@ -1,6 +1,6 @@
 // A firmware update, from its start until it's burned or abandoned.
 import u128 { U128 }
-import ./row { Row, Version, fuse_count, has_fuse, is_pattern, is_reachable, missing_fuses }
+import ./row { Row, Version, covers, fuse_count, has_fuse, is_pattern, is_reachable, missing_fuses }
 
 pub type Slot = a | b
 
@@ -96,6 +96,10 @@ pub fn Update.start(row: Row, target: Int, running: Slot) -> Update fails Refusa
   }
 
   claim if succeeds { result.stage is :started }
+  claim if fails Refusal(reason) {
+    reason
+      == if target > 128 { :too_high(target) } else { :too_low(target, row.lowest_reachable()) }
+  }
 
   if target > fuse_count { fail :too_high(target) }
   if not row.can_reach(target) { fail :too_low(target, row.lowest_reachable()) }
@@ -120,6 +124,7 @@ pub fn Update.record_boot(edit self, report: BootReport) {
 // Returns none once the new slot is confirmed.
 pub fn Update.why_unconfirmed(self) -> Refusal? {
   claim (result is none) == @is_confirmed()
+  claim if result is some(reason) { @is_unconfirmed_for(reason) }
 
   match @stage {
     :started => :not_written
@@ -150,6 +155,15 @@ pub fn Update.plan_burn(take self, row: Row) -> Plan {
       and update.stage == old @stage
   }
 
+  // What's wrong with the slot comes before what's wrong with the row.
+  claim if result is :refused(_, reason) {
+    if (old self).is_confirmed() {
+      reason == row_fault(old @seen, row, old @target)
+    } else {
+      (old self).is_unconfirmed_for(reason)
+    }
+  }
+
   if (@why_unconfirmed() else row_refusal(@seen, row, @target)) is some(refusal) {
     @seen = @seen.after_burning(row.bits)
     return :refused(take self, refusal)
@@ -161,6 +175,7 @@ pub fn Update.plan_burn(take self, row: Row) -> Plan {
 
 fn row_refusal(earlier: Row, row: Row, target: Version) -> Refusal? {
   claim (result is none) == is_plannable(earlier, row, target)
+  claim if result is some(reason) { reason == row_fault(earlier, row, target) }
 
   if row.after_burning(earlier.bits) != row { return :fuse_cleared }
   if not row.can_reach(target) { return :too_low(target, row.lowest_reachable()) }
@@ -172,6 +187,7 @@ fn row_refusal(earlier: Row, row: Row, target: Version) -> Refusal? {
 // fuses that this read shows burned.
 pub fn Burn.replan(edit self, row: Row) fails Refusal {
   claim succeeds == is_plannable(old @seen, row, old @target)
+  claim if fails Refusal(reason) { reason == row_fault(old @seen, row, old @target) }
   claim @row == row and @seen == (old @seen).after_burning(row.bits) and @target == old @target
   claim if succeeds {
     is_pattern(row.after_burning(@mask).bits, @target)
@@ -190,6 +206,8 @@ pub fn Burn.replan(edit self, row: Row) fails Refusal {
 // burn, or none if it couldn't be read.
 pub fn Burn.finish(take self, read_back: Row?) fails Misburn {
   claim succeeds == (read_back is some(row) and is_pattern(row.bits, old @target))
+  claim (fails :not_read_back) == (read_back is none)
+  claim if fails :wrong_row(reported) { read_back == reported }
 
   Burn { target, .. } = take self
   row = read_back else fail :not_read_back
@@ -207,9 +225,29 @@ pub spec fn Update.is_confirmed(self) -> Bool {
   @stage == :booted(BootReport { slot: @spare, version: @target, is_healthy: true })
 }
 
+// The reason is true, and none applies that comes before it. A version or a health report means
+// nothing if it's from the wrong slot, and nor does the health of the wrong image.
+spec fn Update.is_unconfirmed_for(self, reason: Refusal) -> Bool {
+  match reason {
+    :not_written => @stage is :started
+    :not_booted => @stage is :written
+    :wrong_slot => @stage is :booted(report) and report.slot != @spare
+    :wrong_image(version) => @stage is :booted(report)
+      and report.slot == @spare
+      and report.version == version
+      and version != @target
+    :unhealthy =>
+      @stage == :booted(BootReport { slot: @spare, version: @target, is_healthy: false })
+    :too_high(_) | :too_low(_, _) | :fuse_cleared => false
+  }
+}
+
+// Why a row isn't plannable. A read that lost a fuse can't be trusted to say what's reachable.
+spec fn row_fault(earlier: Row, row: Row, target: Int) -> Refusal {
+  if covers(row, earlier) { :too_low(target, row.lowest_reachable()) } else { :fuse_cleared }
+}
+
 // The row still has every fuse that the earlier reads showed, and can still reach the target.
 pub spec fn is_plannable(earlier: Row, row: Row, target: Int) -> Bool {
-  is_reachable(row.bits, target) and every i in 0..128 {
-    if has_fuse(earlier.bits, i) { has_fuse(row.bits, i) }
-  }
+  is_reachable(row.bits, target) and covers(row, earlier)
 }

@@ -50,6 +50,17 @@ test "there's no mask if a burned fuse now reads as unburned" {
   expect mask_of(plan(at_version(3), later, 5)) fails :fuse_cleared
 }
 
+test "a read that both lost a fuse and passed the target is refused for the lost fuse" {
+  row = row_of([0, 1, 7])
+  expect mask_of(plan(at_version(3), row, 5)) fails :fuse_cleared
+  expect replanned([row]) == ([], :fuse_cleared)
+}
+
+test "an unconfirmed update is refused for that, whatever is wrong with the row" {
+  row = each(at_version(2), at_version(6))
+  expect mask_of(Update.start(at_version(3), 5, running: :a).plan_burn(row)) fails :not_written
+}
+
 test "a plan remembers the fuses that a refused plan read as burned" {
   unconfirmed = after_refusal(Update.start(at_version(3), 6, running: :a), at_version(4))
   expect mask_of(confirmed(unconfirmed).plan_burn(at_version(3))) fails :fuse_cleared

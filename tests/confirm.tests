@@ -26,6 +26,15 @@ test "a healthy boot of some other version confirms nothing" {
   expect refusal_after([:write, :boot(BootReport { ..healthy, version })]) == :wrong_image(version)
 }
 
+test "a boot that's wrong in several ways is refused for its slot, and then for its version" {
+  is_healthy = each(true, false)
+  old_slot = BootReport { slot: :a, version: each(3, 5), is_healthy }
+  expect refusal_after([:write, :boot(old_slot)]) == :wrong_slot
+
+  old_image = BootReport { slot: :b, version: 3, is_healthy }
+  expect refusal_after([:write, :boot(old_image)]) == :wrong_image(3)
+}
+
 test "only the latest boot counts" {
   expect refusal_after([:write, :boot(healthy), :boot(unhealthy)]) == :unhealthy
   expect refusal_after([:write, :boot(unhealthy), :boot(healthy)]) is none
