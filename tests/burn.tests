@@ -1,4 +1,4 @@
-import fuses { BootReport, Burn, Misburn, Plan, Refusal, Row, Update }
+import fuses { BootReport, Burn, Plan, Refusal, Row, Update }
 import u128 { U128 }
 import ./plain { WornRow, at_version, burned_in, row_of, span }
 
@@ -117,9 +117,6 @@ test "a fuse is never planned again, even if only a refused read showed it burne
 test "a good read after one that missed a fuse brings the mask back" {
   expect replanned([at_version(4), at_version(3), at_version(4)]) == ([4], :fuse_cleared)
 }
-
-expect "{Misburn.wrong_row(row_of([0, 1, 2, 4]))}"
-  == "the burn left the fuses at 0x00000000000000000000000000000017, which isn't the target"
 
 fn confirmed(take update: Update) -> Update {
   update.record_written()

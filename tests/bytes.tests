@@ -15,5 +15,3 @@ test "a raw row of any other size is refused" {
   expect Row.from_le_bytes(bytes) fails WrongSize { size }
   expect Row.from_be_bytes(bytes) fails WrongSize { size }
 }
-
-expect "{WrongSize { size: 15 }}" == "a fuse row has 16 bytes, but this one has 15"

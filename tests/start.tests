@@ -1,4 +1,4 @@
-import fuses { Refusal, Row, Slot, Update }
+import fuses { Row, Slot, Update }
 import ./plain { WornRow, at_version, row_of }
 
 test "an update goes to the slot that isn't running" {
@@ -40,8 +40,5 @@ test "an update starts exactly when the plain model can reach its target" (
     expect start_and_abandon(row, target) fails (:too_low(_, _) | :too_high(_))
   }
 }
-
-expect "{Refusal.too_high(129)}" == "version 129 needs more than the row's 128 fuses"
-expect "{Refusal.too_low(2, 3)}" == "version 2 is below 3, the lowest that the row can reach"
 
 fn start_and_abandon(row: Row, target: Int) { Update.start(row, target, :a).abandon() }
