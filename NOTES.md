@@ -6,13 +6,17 @@
   then reads back wrong, or can't be read, it still ends, and the tool gets a failure that says so.
 - **May an update repair a damaged row?** The spec says which versions such a row can reach, but not
   whether to plan for them. We do, with the same confirmation as for any other update.
+- **What if two reads disagree?** A fuse can't be unburned, so we believe any read that shows one
+  burned, even a read that's refused. One read that wrongly shows a fuse burned therefore blocks every
+  later plan of that update, and the tool has to end it and start another. `finish` plans nothing, so
+  it only judges the row that it's given.
 
 ## Rules that must always hold
 1. A row reads as version n exactly when its lowest n fuses are burned and no others. Any other row
    is reported as damaged, with its lowest gap.
 2. The versions that a row is said to reach are exactly those that burning more fuses can give.
-3. A mask never includes a fuse that's already burned.
-4. Burning a mask leaves exactly the pattern of the target version.
+3. A mask never includes a fuse that's already burned, whichever read in its update showed that.
+4. Burning a planned mask on the row as it last read leaves exactly the pattern of the target version.
 5. No plan lowers the version, or asks for more than 128.
 6. There's no mask until the new image has been written to the spare slot, and that slot has booted
    and reported healthy.
@@ -25,7 +29,6 @@
 - Writing the image again, or a later bad boot, takes a confirmation away.
 - A plan, first or repeated, is refused if a fuse reads as unburned that any earlier read in that
   update showed burned, even a refused read.
-- If planning again is refused, the mask is zero until a later read is accepted.
 - When several reasons to refuse a plan apply, it gives the first of `not_written`, `not_booted`,
   `wrong_slot`, `wrong_image`, `unhealthy`, `fuse_cleared` and `too_low`.
 - Updates don't know about each other, so a tool must run one at a time on each board.

@@ -50,7 +50,7 @@ demo/main.stet is a whole tool for a simulated board, with a rollback, a weak fu
 | `update.why_unconfirmed()` | Says what stands in the way, or returns none once the slot is confirmed. |
 | `update.plan_burn(row)` | Returns `:ready(burn)`, or `:refused(update, reason)` to try again or abandon. |
 | `update.abandon()` | Ends the update with no mask. |
-| `burn.mask`, `burn.replan(row)` | Give the fuses to burn, and narrow them to those that didn't take. |
+| `burn.mask`, `burn.replan(row)` | Give the fuses to burn, and narrow them to those that didn't take. If `replan` fails, there's no plan, and the mask is zero until one succeeds. |
 | `burn.finish(read_back)` | Ends the update as burned. It fails unless the row read back as the target. Pass none if it couldn't be read. |
 
 ## What's proved
@@ -58,19 +58,37 @@ These hold for every row and every target.
 - A row reads as version n exactly when its lowest n fuses are burned and no others. Any other row
   reads as damaged, with its lowest gap.
 - The versions that a row is said to reach are exactly those that some burn gives.
-- A mask has no fuse that's burned in the row that it was planned for, and burning it on that row leaves
-  exactly the target's pattern. That goes for a mask that's planned again, too.
+- `burn.mask` has no fuse that was burned in any row given to that update's `start`, `plan_burn` or
+  `replan`, even a row that was refused.
+- Burning it on the latest of those rows leaves exactly the target's pattern. If that row was refused,
+  the mask is zero instead.
 - No plan lowers the version, or goes above 128.
 - There's a mask only if the image was recorded as written, and the latest boot since then was of the
-  spare slot, at the target version, and healthy. Such an update does get its mask, if the row can reach
-  the target and hasn't changed.
+  spare slot, at the target version, and healthy. Such an update does get its mask from any row that can
+  reach the target and has every fuse that the earlier rows had.
 - `finish` succeeds exactly when the row that it's given is the target's pattern.
 - A raw row is accepted exactly when it has 16 bytes, and converts back to the same bytes.
+- Each refusal or failure gives a reason that's true, with the right numbers. If several apply, it gives
+  the first in the order that NOTES.md lists.
 - No call panics.
 
-The compiler rejects a program that drops an update without burning or abandoning it, abandons one whose
-mask is out, or makes or alters a `Burn` itself. A panic in your tool or a power cut can still lose an
-update, since it's only in memory. Start a new one from the row as it then reads.
+## What the compiler checks
+It rejects a program that drops an update without burning or abandoning it, abandons one whose mask is
+out, makes or alters an `Update` or a `Burn` itself, or calls the function that works out masks. That
+comes from the package's types and from what it keeps private, so no claim covers it, and two scripts
+test it. test/misuse.sh tries each misuse in a project of its own. test/routes.sh fails on any new public
+call that takes or edits a value, or returns an update or a mask.
 
-Which reason a refusal or a failure gives is only tested. The package has to trust the rows and
-the boot reports that you give it.
+## What's only tested
+- The words of each message.
+- The demo.
+
+tests/ also compares rows, masks and whole updates with plain models.
+
+## Where the proofs stop
+- The package has to trust the rows and the boot reports that you give it. It can't know of a fuse that
+  no read has shown, or of a read that went to another update.
+- It can't see what your tool burns. A mask is just a number, so a copy from before a `replan` is out of
+  date. Read `burn.mask` again each time.
+- A panic in your tool or a power cut can still lose an update, since it's only in memory. Start a new
+  one from the row as it then reads.
