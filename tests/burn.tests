@@ -83,6 +83,12 @@ test "a burn only succeeds if the row reads back as the target" {
   expect burn_from_3_to_5().finish(wrong) fails :wrong_row(wrong)
 }
 
+test "a burn fails if an earlier read showed a fuse past the target, though the last one misses it" {
+  var burn = burn_from_3_to_5()
+  burn.replan(row_of(span(0, 5) + [9])) catch _ {}
+  expect burn.finish(at_version(5)) fails _
+}
+
 test "after a partial burn, the new mask has only the fuses that didn't take" {
   (read_back, left) = each(
     (at_version(3), span(3, 5)),
