@@ -72,30 +72,45 @@ pub fn run_update(first_read: Row, target: Int, running: Slot, events: [Event], 
 
 type Progress = waiting(Update) | burning(Burn)
 
+pub data Outcome {
+  mask: U128 = u128.zero,    // What the tool is left holding, which is zero if it never got one.
+  is_success: Bool = false,  // Whether `finish` succeeded.
+}
+
 // Confirms an update, and plans it from each read in turn, whatever is refused on the way: by
-// `plan_burn` until there's a mask, and then by `replan`. Returns the mask that the tool is left
-// holding, which is zero if it never got one.
-pub fn mask_after_reads(first_read: Row, target: Int, reads: [Row]) -> U128 {
+// `plan_burn` until there's a mask, and then by `replan`. If it got one, it finishes with
+// `read_back`.
+pub fn outcome_of_reads(first_read: Row, target: Int, reads: [Row], read_back: Row) -> Outcome {
   spec is_last_good = reads.last() is some(last)
     and is_reachable(last.bits, target)
     and covers(last, first_read)
     and every row in reads { covers(last, row) }
 
   // No fuse is burned twice.
-  claim shares_no_fuse(result, first_read)
-  claim every row in reads { shares_no_fuse(result, row) }
+  claim shares_no_fuse(result.mask, first_read)
+  claim every row in reads { shares_no_fuse(result.mask, row) }
 
   // Burning the mask never leaves the board, as it last read, at anything but the target.
-  claim if result != u128.zero {
-    reads.last() is some(row) and is_pattern(row.after_burning(result).bits, target)
+  claim if result.mask != u128.zero {
+    reads.last() is some(row) and is_pattern(row.after_burning(result.mask).bits, target)
   }
 
   // A read that has every fuse seen so far, and can reach the target, always gets its whole mask.
   claim if is_last_good {
-    reads.last() is some(row) and is_pattern(row.after_burning(result).bits, target)
+    reads.last() is some(row) and is_pattern(row.after_burning(result.mask).bits, target)
   }
 
-  var update = Update.start(first_read, target, running: :a) catch _ { return u128.zero }
+  // The tool never reports success for a board that was seen with a fuse that it shouldn't have.
+  claim if result.is_success {
+    is_pattern(read_back.bits, target)
+      and covers(read_back, first_read)
+      and every row in reads { covers(read_back, row) }
+  }
+
+  // Nor does it report failure for one that reached the target, and never showed a wrong fuse.
+  claim if is_last_good and is_pattern(read_back.bits, target) { result.is_success }
+
+  var update = Update.start(first_read, target, running: :a) catch _ { return Outcome {} }
   update.record_written()
   update.record_boot(BootReport { slot: update.spare, version: target, is_healthy: true })
 
@@ -120,12 +135,12 @@ pub fn mask_after_reads(first_read: Row, target: Int, reads: [Row]) -> U128 {
   match take progress {
     :waiting(waiting) => {
       waiting.abandon()
-      u128.zero
+      Outcome {}
     }
     :burning(burn) => {
       mask = burn.mask
-      burn.finish(none) catch _ {}
-      mask
+      burn.finish(read_back) catch _ { return Outcome { mask } }
+      Outcome { mask, is_success: true }
     }
   }
 }

@@ -48,13 +48,16 @@ test "every four of a few steps give what the plain model does" {
 // What a tool knows after it has asked for a plan. `mask` is empty if it doesn't hold one.
 data Answer { refusal: Refusal?, mask: List<Int> }
 
-fn expect_as_in_model(steps: [Step]) { expect real_answers(steps) == plain_answers(steps) }
+// An update that got a mask is finished with a row that reads as the target.
+type Ending = abandoned | succeeded | failed
+
+fn expect_as_in_model(steps: [Step]) { expect real_run(steps) == plain_run(steps) }
 
 fn row_read(flipped: [Flipped]) -> Row {
   row_of(span(0, 128).filter(i => (i < from) != flipped.any(f => f == i)))
 }
 
-fn real_answers(steps: [Step]) -> List<Answer> {
+fn real_run(steps: [Step]) -> (List<Answer>, Ending) {
   var progress = Progress.waiting(Update.start(at_version(from), target, running: :a))
   var answers = List<Answer>()
   for step in steps {
@@ -67,12 +70,20 @@ fn real_answers(steps: [Step]) -> List<Answer> {
     }
   }
 
-  match take progress {
-    :waiting(update) => update.abandon()
-    :burning(burn) => burn.finish(at_version(target))
-  }
+  (answers, end(take progress))
+}
 
-  answers
+fn end(take progress: Progress) -> Ending {
+  match take progress {
+    :waiting(update) => {
+      update.abandon()
+      :abandoned
+    }
+    :burning(burn) => {
+      burn.finish(at_version(target)) catch _ { return :failed }
+      :succeeded
+    }
+  }
 }
 
 fn plan_from(take progress: Progress, row: Row, edit answers: List<Answer>) -> Progress {
@@ -96,7 +107,7 @@ fn plan_from(take progress: Progress, row: Row, edit answers: List<Answer>) -> P
   }
 }
 
-fn plain_answers(steps: [Step]) -> List<Answer> {
+fn plain_run(steps: [Step]) -> (List<Answer>, Ending) {
   var answers = List<Answer>(), ever_burned = Set.of(span(0, from))
   for at, step in steps {
     :read(flipped) = step else continue
@@ -110,7 +121,8 @@ fn plain_answers(steps: [Step]) -> List<Answer> {
     answers.push(Answer { refusal, mask })
   }
 
-  answers
+  if answers.all(answer => answer.refusal is not none) { return (answers, :abandoned) }
+  (answers, if ever_burned.any(i => i >= target) { :failed } else { :succeeded })
 }
 
 fn plain_slot_fault(steps: [Step]) -> Refusal? {
