@@ -8,8 +8,9 @@
   whether to plan for them. We do, with the same confirmation as for any other update.
 - **What if two reads disagree?** A fuse can't be unburned, so we believe any read that shows one
   burned, even a read that's refused. One read that wrongly shows a fuse burned therefore blocks every
-  later plan of that update, and the tool has to end it and start another. `finish` plans nothing, so
-  it only judges the row that it's given.
+  later plan of that update, and the tool has to end it and start another. If that fuse is past the
+  target, `finish` fails too, even when its own row reads as the target. The alternative is to trust
+  the latest read, which could burn a fuse twice or pass a damaged board as good.
 
 ## Rules that must always hold
 1. A row reads as version n exactly when its lowest n fuses are burned and no others. Any other row
@@ -21,6 +22,7 @@
 6. There's no mask until the new image has been written to the spare slot, and that slot has booted
    and reported healthy.
 7. Every started update ends either burned or abandoned, and an abandoned one leaves the fuses alone.
+8. A burn never succeeds if any read in its update showed a fuse past the target.
 
 ## Other rules
 - Fuses are numbered from 0, so the lowest gap is from 0 to 126.
@@ -31,4 +33,6 @@
   update showed burned, even a refused read.
 - When several reasons to refuse a plan apply, it gives the first of `not_written`, `not_booted`,
   `wrong_slot`, `wrong_image`, `unhealthy`, `fuse_cleared` and `too_low`.
+- When several reasons to fail `finish` apply, it gives the first of `not_read_back`, `wrong_row` and
+  `stray_fuse`. That last one names the highest fuse that any read showed burned.
 - Updates don't know about each other, so a tool must run one at a time on each board.

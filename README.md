@@ -51,7 +51,7 @@ demo/main.stet is a whole tool for a simulated board, with a rollback, a weak fu
 | `update.plan_burn(row)` | Returns `:ready(burn)`, or `:refused(update, reason)` to try again or abandon. |
 | `update.abandon()` | Ends the update with no mask. |
 | `burn.mask`, `burn.replan(row)` | Give the fuses to burn, and narrow them to those that didn't take. If `replan` fails, there's no plan, and the mask is zero until one succeeds. |
-| `burn.finish(read_back)` | Ends the update as burned. It fails unless the row read back as the target. Pass none if it couldn't be read. |
+| `burn.finish(read_back)` | Ends the update as burned. It fails unless the row read back as the target, and no earlier read showed a fuse past it. Pass none if it couldn't be read. |
 
 ## What's proved
 These hold for every row and every target.
@@ -66,7 +66,8 @@ These hold for every row and every target.
 - There's a mask only if the image was recorded as written, and the latest boot since then was of the
   spare slot, at the target version, and healthy. Such an update does get its mask from any row that can
   reach the target and has every fuse that the earlier rows had.
-- `finish` succeeds exactly when the row that it's given is the target's pattern.
+- `finish` succeeds exactly when the row that it's given is the target's pattern, and no earlier row of
+  that update had a fuse outside that pattern.
 - A raw row is accepted exactly when it has 16 bytes, and converts back to the same bytes.
 - Each refusal or failure gives a reason that's true, with the right numbers. If several apply, it gives
   the first in the order that NOTES.md lists.

@@ -1,6 +1,8 @@
 // A firmware update, from its start until it's burned or abandoned.
 import u128 { U128 }
-import ./row { Row, Version, covers, fuse_count, has_fuse, is_pattern, is_reachable, missing_fuses }
+import ./row {
+  Position, Row, Version, covers, fuse_count, has_fuse, is_pattern, is_reachable, missing_fuses,
+}
 
 pub type Slot = a | b
 
@@ -76,13 +78,19 @@ pub unique type Burn {
 pub type Plan = ready(Burn) | refused(Update, Refusal)
 
 // Why a burn can't be shown to have worked.
-pub type Misburn = not_read_back | wrong_row(Row)
+pub type Misburn =
+  | not_read_back
+  | wrong_row(Row)
+  // The row read back as the target, but an earlier read had more. This holds the highest of them.
+  | stray_fuse(Position)
 
 Misburn is Shown {
   fn text(self) -> Text {
     match self {
       :not_read_back => "the fuses weren't read back after the burn"
       :wrong_row(row) => "the burn left the fuses at 0x{row.bits.hex(32)}, which isn't the target"
+      :stray_fuse(position) =>
+        "fuse {position} isn't part of the target, but an earlier read showed it burned"
     }
   }
 }
@@ -203,15 +211,24 @@ pub fn Burn.replan(edit self, row: Row) fails Refusal {
 }
 
 // Ends the update as burned, even if it fails. `read_back` is the row as it was read after the
-// burn, or none if it couldn't be read.
+// burn, or none if it couldn't be read. A fuse that any read showed burned counts as burned.
 pub fn Burn.finish(take self, read_back: Row?) fails Misburn {
-  claim succeeds == (read_back is some(row) and is_pattern(row.bits, old @target))
-  claim (fails :not_read_back) == (read_back is none)
-  claim if fails :wrong_row(reported) { read_back == reported }
+  spec reads_as_target = read_back is some(row) and is_pattern(row.bits, old @target)
 
-  Burn { target, .. } = take self
+  claim succeeds == (reads_as_target and is_reachable(old @seen.bits, old @target))
+  claim (fails :not_read_back) == (read_back is none)
+  claim if fails :wrong_row(reported) { read_back == reported and not reads_as_target }
+  claim if fails :stray_fuse(position) {
+    reads_as_target
+      and position >= old @target
+      and has_fuse(old @seen.bits, position)
+      and is_reachable(old @seen.bits, position + 1)
+  }
+
+  Burn { target, seen, .. } = take self
   row = read_back else fail :not_read_back
   if row.decode() != :intact(target) { fail :wrong_row(row) }
+  if not seen.can_reach(target) { fail :stray_fuse(seen.lowest_reachable() - 1) }
 }
 
 pub spec fn Update.fuses_seen(self) -> Row { @seen }

@@ -84,9 +84,22 @@ test "a burn only succeeds if the row reads back as the target" {
 }
 
 test "a burn fails if an earlier read showed a fuse past the target, though the last one misses it" {
-  var burn = burn_from_3_to_5()
-  burn.replan(row_of(span(0, 5) + [9])) catch _ {}
-  expect burn.finish(at_version(5)) fails _
+  expect burn_after([row_of(span(0, 5) + [9])]).finish(at_version(5)) fails :stray_fuse(9)
+}
+
+test "the highest stray fuse is reported, whichever read showed it" {
+  (strays, highest) = each((span(5, 6), 5), (span(5, 8), 7), (span(126, 128), 127))
+  burn = burn_after([row_of(span(0, 5) + strays), row_of(span(0, 6)), at_version(5)])
+  expect burn.finish(at_version(5)) fails :stray_fuse(highest)
+}
+
+test "a missing or wrong last read is reported before a stray fuse" {
+  expect burn_after([at_version(6)]).finish(none) fails :not_read_back
+  expect burn_after([at_version(6)]).finish(at_version(4)) fails :wrong_row(at_version(4))
+}
+
+test "a burn succeeds after a read that only missed some fuses" {
+  burn_after([at_version(5), at_version(each(0, 4))]).finish(at_version(5))
 }
 
 test "after a partial burn, the new mask has only the fuses that didn't take" {
@@ -167,6 +180,15 @@ fn mask_for(row: Row, target: Int) -> U128 { mask_of(plan(row, row, target)) }
 
 fn burn_from_3_to_5() -> Burn { burn_of(plan(at_version(3), at_version(3), 5)) }
 
+fn burn_after(reads: [Row]) -> Burn {
+  var burn = burn_from_3_to_5()
+  for row in reads {
+    burn.replan(row) catch _ {}
+  }
+
+  burn
+}
+
 // Returns the mask after planning again from each read, and the last refusal if there was one.
 fn replanned(reads: [Row]) -> (List<Int>, Refusal?) {
   var burn = burn_from_3_to_5(), refusal: Refusal? = none
@@ -175,6 +197,11 @@ fn replanned(reads: [Row]) -> (List<Int>, Refusal?) {
   }
 
   mask = burn.mask
-  burn.finish(at_version(5))
+  if reads.all(row => burned_in(row.bits).all(i => i < 5)) {
+    burn.finish(at_version(5))
+  } else {
+    expect burn.finish(at_version(5)) fails :stray_fuse(_)
+  }
+
   (burned_in(mask), refusal)
 }

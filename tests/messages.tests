@@ -21,6 +21,9 @@ expect "{Misburn.wrong_row(row_of([0, 1, 2, 4]))}"
 expect "{Misburn.wrong_row(row_of([0, 127]))}"
   == "the burn left the fuses at 0x80000000000000000000000000000001, which isn't the target"
 
+expect "{Misburn.stray_fuse(9)}"
+  == "fuse 9 isn't part of the target, but an earlier read showed it burned"
+
 expect "{WrongSize { size: 15 }}" == "a fuse row has 16 bytes, but this one has 15"
 
 fn refusal_text(refusal: Refusal) -> Text { "{refusal}" }
