@@ -77,8 +77,8 @@ These hold for every row and every target.
 It rejects a program that drops an update without burning or abandoning it, abandons one whose mask is
 out, makes or alters an `Update` or a `Burn` itself, or calls the function that works out masks. That
 comes from the package's types and from what it keeps private, so no claim covers it, and two scripts
-test it. test/misuse.sh tries each misuse in a project of its own. test/routes.sh fails on any new public
-call that takes or edits a value, or returns an update or a mask.
+test it. test/misuse.sh tries each misuse in a project of its own. test/routes.sh fails on any change to
+the public calls, types and fields, so that someone has to look at it.
 
 ## What's only tested
 - The words of each message.

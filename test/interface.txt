@@ -1,0 +1,63 @@
+pub type Row = row.Row
+pub type Version = row.Version
+pub type Position = row.Position
+pub type Reading = row.Reading
+pub type Damage = row.Damage
+pub type WrongSize = row.WrongSize
+pub type Slot = update.Slot
+pub type BootReport = update.BootReport
+pub type Update = update.Update
+pub type Refusal = update.Refusal
+pub type Plan = update.Plan
+pub type Burn = update.Burn
+pub type Misburn = update.Misburn
+pub type Version = Int where 0 <= it <= fuse_count
+pub type Position = Int where 0 <= it < fuse_count
+pub data Row { bits: U128 }
+pub type Reading = intact(Version) | damaged(Damage)
+pub data Damage {
+  lowest_gap: Position,
+  lowest_reachable: Version,
+}
+pub data WrongSize { size: Size }
+WrongSize is Shown
+pub fn Row.from_le_bytes(bytes: [u8]) -> Row fails WrongSize
+pub fn Row.from_be_bytes(bytes: [u8]) -> Row fails WrongSize
+pub fn Row.decode(self) -> Reading
+pub fn Row.lowest_reachable(self) -> Version
+pub fn Row.can_reach(self, version: Int) -> Bool
+pub fn Row.after_burning(self, mask: U128) -> Row
+pub type Slot = a | b
+pub fn Slot.other(self) -> Slot
+pub data BootReport { slot: Slot, version: Int, is_healthy: Bool }
+pub type Refusal =
+  | too_high(Int)
+  | too_low(Int, Version)
+  | not_written
+  | not_booted
+  | wrong_slot
+  | wrong_image(Int)
+  | unhealthy
+  | fuse_cleared
+Refusal is Shown
+pub unique type Update { pub readonly spare: Slot, pub readonly target: Version, … } must finish
+pub unique type Burn {
+  pub readonly mask: U128,
+  pub readonly target: Version,
+  pub readonly row: Row,
+  …
+} must finish
+pub type Plan = ready(Burn) | refused(Update, Refusal)
+pub type Misburn =
+  | not_read_back
+  | wrong_row(Row)
+  | stray_fuse(Position)
+Misburn is Shown
+pub fn Update.start(row: Row, target: Int, running: Slot) -> Update fails Refusal
+pub fn Update.record_written(edit self)
+pub fn Update.record_boot(edit self, report: BootReport)
+pub fn Update.why_unconfirmed(self) -> Refusal?
+pub fn Update.abandon(take self)
+pub fn Update.plan_burn(take self, row: Row) -> Plan
+pub fn Burn.replan(edit self, row: Row) fails Refusal
+pub fn Burn.finish(take self, read_back: Row?) fails Misburn
