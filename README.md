@@ -8,25 +8,32 @@ Add it with `stet add DIR board/fuses`, where DIR is this folder.
 
 ```stet
 import board/fuses { BootReport, Row, Update }
+import u128 { U128 }
+
+// This stands in for your board. Yours reads 16 bytes, and passes them to `Row.from_le_bytes`.
+type Board { row: Row }
+
+fn Board.read_fuses(self) -> Row { @row }
+
+fn Board.burn(edit self, mask: U128) { @row = @row.after_burning(mask) }
 
 fn main() {
-  raw: [u8; 16] = [0b111, 0, 0, 0, 0, 0, 0, 0, 0, 0, 0, 0, 0, 0, 0, 0]
-  row = Row.from_le_bytes(raw)
-  Console.print("{row.decode()}")  // intact(3)
+  var board = Board { row: Row { bits: U128 { low: 0b111 } } }
+  Console.print("{board.read_fuses().decode()}")  // intact(3)
 
-  var update = Update.start(row, 5, running: :a)
+  var update = Update.start(board.read_fuses(), 5, running: :a)
 
   // Write the new image to update.spare, boot it, and pass on what the board says.
   update.record_written()
   update.record_boot(BootReport { slot: :b, version: 5, is_healthy: true })
 
-  // Read the row again for this call.
-  match update.plan_burn(row) {
+  // Give each call a fresh read. A row that's kept or worked out would hide a bad burn.
+  match update.plan_burn(board.read_fuses()) {
     :ready(burn) => {
-      // Make the new slot the default, burn the mask, and read the row back.
+      // Make the new slot the default first, since the old image may not boot after this.
       Console.print("0x{burn.mask.hex(1)}")  // 0x18
-      read_back = row.after_burning(burn.mask)
-      burn.finish(read_back)
+      board.burn(burn.mask)
+      burn.finish(board.read_fuses())
     }
     :refused(refused, reason) => {
       refused.abandon()
