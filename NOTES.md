@@ -11,6 +11,14 @@
   later plan of that update, and the tool has to end it and start another. If that fuse is past the
   target, `finish` fails too, even when its own row reads as the target. The alternative is to trust
   the latest read, which could burn a fuse twice or pass a damaged board as good.
+- **Should an update outlive its tool?** The spec says that every update ends burned or abandoned, but
+  ours are only in memory, so a panic or a power cut ends one as neither. A new update can finish a
+  half-burned row, but only after another write and boot. The alternative is an update that can be
+  saved and loaded, and then whoever can write that file can forge a confirmation.
+- **Who keeps to one update at a time?** The tool has to, since updates don't know about each other. If
+  a second one overwrites the spare slot with a lower version, the first still gives its mask, and
+  burning that locks out both images. The alternative is a value for each board that `start` takes and
+  each ending gives back, which changes every caller.
 
 ## Rules that must always hold
 1. A row reads as version n exactly when its lowest n fuses are burned and no others. Any other row
@@ -28,11 +36,10 @@
 - Fuses are numbered from 0, so the lowest gap is from 0 to 126.
 - An update may keep the row's version. It still has to be confirmed, and its mask is zero.
 - A boot of any version but the target confirms nothing, even a higher one.
-- Writing the image again, or a later bad boot, takes a confirmation away.
+- Until the mask is handed out, writing the image again or a later bad boot takes a confirmation away.
 - A plan, first or repeated, is refused if a fuse reads as unburned that any earlier read in that
   update showed burned, even a refused read.
 - When several reasons to refuse a plan apply, it gives the first of `not_written`, `not_booted`,
   `wrong_slot`, `wrong_image`, `unhealthy`, `fuse_cleared` and `too_low`.
 - When several reasons to fail `finish` apply, it gives the first of `not_read_back`, `wrong_row` and
   `stray_fuse`. That last one names the highest fuse that any read showed burned.
-- Updates don't know about each other, so a tool must run one at a time on each board.

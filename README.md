@@ -96,6 +96,8 @@ tests/ also compares rows, masks and whole updates with plain models.
 ## Where the proofs stop
 - The package has to trust the rows and the boot reports that you give it. It can't know of a fuse that
   no read has shown, or of a read that went to another update.
+- It only knows of the writes that you record, so a confirmation outlasts any other change to the spare
+  slot. Run one update at a time on each board, and abandon one whose write fails partway.
 - It can't see what your tool burns. A mask is just a number, so a copy from before a `replan` is out of
   date. Read `burn.mask` again each time.
 - A panic in your tool or a power cut can still lose an update, since it's only in memory. Start a new
