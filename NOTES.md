@@ -1,24 +1,7 @@
 # Notes
 
 ## Open questions
-- **What if a burn goes wrong?** The spec gives an update two endings, and says that an abandoned one
-  leaves the fuses alone. So once its mask is handed out, an update can only end as burned. If the row
-  then reads back wrong, or can't be read, it still ends, and the tool gets a failure that says so.
-- **May an update repair a damaged row?** The spec says which versions such a row can reach, but not
-  whether to plan for them. We do, with the same confirmation as for any other update.
-- **What if two reads disagree?** A fuse can't be unburned, so we believe any read that shows one
-  burned, even a read that's refused. One read that wrongly shows a fuse burned therefore blocks every
-  later plan of that update, and the tool has to end it and start another. If that fuse is past the
-  target, `finish` fails too, even when its own row reads as the target. The alternative is to trust
-  the latest read, which could burn a fuse twice or pass a damaged board as good.
-- **Should an update outlive its tool?** The spec says that every update ends burned or abandoned, but
-  ours are only in memory, so a panic or a power cut ends one as neither. A new update can finish a
-  half-burned row, but only after another write and boot. The alternative is an update that can be
-  saved and loaded, and then whoever can write that file can forge a confirmation.
-- **Who keeps to one update at a time?** The tool has to, since updates don't know about each other. If
-  a second one overwrites the spare slot with a lower version, the first still gives its mask, and
-  burning that locks out both images. The alternative is a value for each board that `start` takes and
-  each ending gives back, which changes every caller.
+None. The owner has decided the earlier ones, and the answers are under "Decided by the owner".
 
 ## Rules that must always hold
 1. A row reads as version n exactly when its lowest n fuses are burned and no others. Any other row
@@ -30,16 +13,45 @@
 6. There's no mask until the new image has been written to the spare slot, and that slot has booted
    and reported healthy.
 7. Every started update ends either burned or abandoned, and an abandoned one leaves the fuses alone.
+   A paused update hasn't ended, and a tool can only let go of one that has ended or been paused.
 8. A burn never succeeds if any read in its update showed a fuse past the target.
+9. Saving and resuming never forgets a fuse that a read showed burned.
+10. No record, even a forged one, gives a mask without a healthy boot reported after resuming.
+11. A part-burned update is never abandoned, however often it's saved and resumed.
+
+## Decided by the owner
+- **An update outlives its tool,** as a record of 64 bytes. The record keeps the target, the spare slot,
+  whether the image was written, whether the update is part-burned and every fuse that was read as
+  burned. It keeps no boot report.
+- **A burn that goes wrong still ends as burned.** Once its mask is handed out, an update can't be
+  abandoned. If the row then reads back wrong, or can't be read, the tool gets a failure that says so.
+- **An update may repair a damaged row,** with the same confirmation as any other update.
+- **We believe any read that shows a fuse burned,** even a read that's refused. One read that wrongly
+  shows a fuse burned therefore blocks every later plan of that update, and the tool has to end it and
+  start another. If that fuse is past the target, `finish` fails too, even when its own row reads as the
+  target.
+- **The tool keeps to one update at a time,** since updates don't know about each other. If a second one
+  overwrites the spare slot with a lower version, the first still gives its mask, and burning that locks
+  out both images.
 
 ## Other rules
 - Fuses are numbered from 0, so the lowest gap is from 0 to 126.
 - An update may keep the row's version. It still has to be confirmed, and its mask is zero.
 - A boot of any version but the target confirms nothing, even a higher one.
-- Until the mask is handed out, writing the image again or a later bad boot takes a confirmation away.
+- Until a plan gives the mask, writing the image again or a later bad boot takes a confirmation away.
+  That goes for a part-burned update too.
 - A plan, first or repeated, is refused if a fuse reads as unburned that any earlier read in that
   update showed burned, even a refused read.
 - When several reasons to refuse a plan apply, it gives the first of `not_written`, `not_booted`,
   `wrong_slot`, `wrong_image`, `unhealthy`, `fuse_cleared` and `too_low`.
 - When several reasons to fail `finish` apply, it gives the first of `not_read_back`, `wrong_row` and
   `stray_fuse`. That last one names the highest fuse that any read showed burned.
+- Resuming gives the first that applies of nothing saved, a wrong length, a failed check, an unknown
+  format, impossible contents, another board's record, and the update. The row never stops it.
+- Bytes that are all 0x00 or all 0xFF are nothing saved at any length. A mix of the two is damaged.
+- A record is impossible if no update could have saved it. One with a fuse past its target is possible,
+  since a refused read may have shown that fuse.
+- A resumed update is part-burned if it already was when it was saved, if its mask had been handed out
+  by then, even a mask of zero, or if the fresh read has a burned fuse that the record doesn't.
+- A fuse that only a refused plan read before saving doesn't make an update part-burned.
+- A part-burned update can be finished at any time, even if its image was never written.
