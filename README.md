@@ -60,6 +60,36 @@ demo/main.stet is a whole tool for a simulated board, with a rollback, a weak fu
 | `burn.mask`, `burn.replan(row)` | Give the fuses to burn, and narrow them to those that didn't take. If `replan` fails, there's no plan, and the mask is zero until one succeeds. |
 | `burn.finish(read_back)` | Ends the update as burned. It fails unless the row read back as the target, and no earlier read showed a fuse past it. Pass none if it couldn't be read. |
 
+## The record
+A record has 64 bytes. Each number in it has its lowest byte first.
+
+| Bytes | What they hold |
+|-|-|
+| 0 | The format number, which is 1. |
+| 1 | The spare slot: 0x61 for a, or 0x62 for b. |
+| 2 | The target, from 0 to 128. |
+| 3 | 1 if the image was written, or else 0. |
+| 4 | 1 if the update is part-burned or its mask has been handed out, or else 0. |
+| 5 to 20 | The board's serial number. |
+| 21 to 36 | Every fuse that any read showed burned. Fuse i is bit i % 8 of byte 21 + i / 8, where bit 0 is the lowest. |
+| 37 to 59 | Zeros. |
+| 60 to 63 | The check, which is the CRC-32 of bytes 0 to 59. |
+
+The CRC-32 is the one in zlib and Ethernet. Start a 32-bit register at 0xffffffff. Xor each byte into its
+low end, and then eight times shift it right by one bit, and xor it with 0xedb88320 if the bit that fell
+off was 1. At the end, flip all its bits. The nine ASCII bytes `123456789` give 0xcbf43926.
+
+This is the record of board 7, with row 0x07, after an image of version 5 was written to slot b:
+
+    01 62 05 01 00 07 00 00 00 00 00 00 00 00 00 00
+    00 00 00 00 00 07 00 00 00 00 00 00 00 00 00 00
+    00 00 00 00 00 00 00 00 00 00 00 00 00 00 00 00
+    00 00 00 00 00 00 00 00 00 00 00 00 0f 45 a2 af
+
+A record is impossible if a byte has a value that the table doesn't allow, or if it's part-burned with
+neither a written image nor a burned fuse. It may have fuses past its target, since a read may have shown
+them. A later format has to keep the size, byte 0 and the check, so that this one can tell it from damage.
+
 ## What's proved
 These hold for every row and every target.
 - A row reads as version n exactly when its lowest n fuses are burned and no others. Any other row

@@ -5,6 +5,7 @@ pub module
 must be proved
 must not panic
 
+import ./record
 import ./row
 import ./update
 
@@ -22,3 +23,6 @@ pub type Refusal = update.Refusal
 pub type Plan = update.Plan
 pub type Burn = update.Burn
 pub type Misburn = update.Misburn
+
+pub type BadRecord = record.BadRecord
+pub type RecordDamage = record.RecordDamage

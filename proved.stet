@@ -1,6 +1,8 @@
 // Rules that span several calls, in the terms that a user of the package sees. This file is only
 // here for its proofs.
+import crc
 import u128 { U128 }
+import ./record { Record, has_good_check, is_blank }
 import ./row { Row, Version, covers, has_fuse, is_pattern, is_reachable, missing_fuses }
 import ./update { BootReport, Burn, Slot, Update, is_plannable }
 
@@ -14,6 +16,16 @@ pub proof fn reachable_has_a_burn(row: Row, version: Version) {
   require row.can_reach(version)
 
   claim row.after_burning(missing_fuses(row, version)).decode() == :intact(version)
+}
+
+// A record with any one byte changed fails its check, and doesn't pass for blank storage either.
+pub proof fn a_changed_byte_is_caught(record: Record, changed: [u8], at: Int, byte: u8) {
+  require 0 <= at < 64 and byte != record.encode()[at]
+  require changed == record.encode()[..].with_item_at(at, byte)
+
+  claim changed.size == 64 and not has_good_check(changed) and not is_blank(changed)
+
+  if at < 60 { crc.crc32_shows_change(0, record.encode()[..60], at, byte) }
 }
 
 pub type Event = write | boot(BootReport)

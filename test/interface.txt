@@ -11,6 +11,8 @@ pub type Refusal = update.Refusal
 pub type Plan = update.Plan
 pub type Burn = update.Burn
 pub type Misburn = update.Misburn
+pub type BadRecord = record.BadRecord
+pub type RecordDamage = record.RecordDamage
 pub type Version = Int where 0 <= it <= fuse_count
 pub type Position = Int where 0 <= it < fuse_count
 pub data Row { bits: U128 }
@@ -61,3 +63,9 @@ pub fn Update.abandon(take self)
 pub fn Update.plan_burn(take self, row: Row) -> Plan
 pub fn Burn.replan(edit self, row: Row) fails Refusal
 pub fn Burn.finish(take self, read_back: Row?) fails Misburn
+pub type BadRecord =
+  | damaged(RecordDamage)
+  | unknown_format(u8)
+  | other_board(U128)
+BadRecord is Shown
+pub type RecordDamage = wrong_size(Size) | failed_check | impossible

@@ -1,5 +1,6 @@
 // The words that a tool shows to its user.
-import fuses { Misburn, Refusal, WrongSize }
+import fuses { BadRecord, Misburn, Refusal, WrongSize }
+import u128
 import ./plain { row_of }
 
 test refusal_text {
@@ -11,6 +12,14 @@ test refusal_text {
   :wrong_image(4) => "the new slot booted version 4, which isn't the target"
   :unhealthy      => "the new image reported that it isn't healthy"
   :fuse_cleared   => "a fuse that was burned now reads as unburned"
+}
+
+test bad_record_text {
+  :damaged(:wrong_size(63))   => "the record is damaged: it should have 64 bytes, but has 63"
+  :damaged(:failed_check)     => "the record is damaged: its check fails"
+  :damaged(:impossible)       => "the record is damaged: it holds something that no update could"
+  :unknown_format(2)          => "the record has the unknown format 2"
+  :other_board(u128.wrap(17)) => "the record is from another board, with serial number 17"
 }
 
 expect "{Misburn.not_read_back}" == "the fuses weren't read back after the burn"
@@ -27,3 +36,5 @@ expect "{Misburn.stray_fuse(9)}"
 expect "{WrongSize { size: 15 }}" == "a fuse row has 16 bytes, but this one has 15"
 
 fn refusal_text(refusal: Refusal) -> Text { "{refusal}" }
+
+fn bad_record_text(reason: BadRecord) -> Text { "{reason}" }

@@ -44,3 +44,16 @@ pub data WornRow { version: fuses.Version, flipped: List<fuses.Position> }
 pub fn WornRow.row(self) -> Row {
   row_of(span(0, 128).filter(i => (i < @version) != @flipped.has(i)))
 }
+
+// Ends a record with its check, which is worked out a bit at a time, as README.md describes it.
+pub fn with_check(body: [u8]) -> List<u8> {
+  var register = u32(0xffff_ffff)
+  for byte in body {
+    register ^= u32(byte)
+    for _ in 0..8 {
+      register = (register >> 1) ^ (if (register & 1) == 1 { 0xedb8_8320 } else { 0 })
+    }
+  }
+
+  concat([body, (~register).le_bytes()])
+}
