@@ -23,6 +23,8 @@ pub type Refusal = update.Refusal
 pub type Plan = update.Plan
 pub type Burn = update.Burn
 pub type Misburn = update.Misburn
+pub type PartBurned = update.PartBurned
+pub type Resumed = update.Resumed
 
 pub type BadRecord = record.BadRecord
 pub type RecordDamage = record.RecordDamage

@@ -1,5 +1,8 @@
 // A firmware update, from its start until it's burned or abandoned.
+part saving, part_burned
+
 import u128 { U128 }
+import ./record { BadRecord, Record, has_good_check, holds, is_blank, is_first_fault, is_possible }
 import ./row {
   Position, Row, Version, covers, fuse_count, has_fuse, is_pattern, is_reachable, missing_fuses,
 }
@@ -62,6 +65,7 @@ pub unique type Burn {
   pub readonly target: Version,
   pub readonly row: Row,  // The latest read, which the mask is for.
   seen: Row,              // Every fuse that any read has shown burned.
+  spare: Slot,            // A resumed update has to see this slot boot again.
 } must finish
   // The mask has no fuse that's already burned, whichever read showed it.
   claim every i in 0..128 { not (has_fuse(@mask, i) and has_fuse(@row.bits, i)) }
@@ -154,6 +158,7 @@ pub fn Update.plan_burn(take self, row: Row) -> Plan {
     == ((old self).is_confirmed() and is_plannable(old @seen, row, old @target))
   claim match result {
     :ready(burn) => burn.target == old @target
+      and burn.spare == old @spare
       and burn.row == row
       and burn.seen == row
       and is_pattern(row.after_burning(burn.mask).bits, burn.target)
@@ -177,8 +182,8 @@ pub fn Update.plan_burn(take self, row: Row) -> Plan {
     return :refused(take self, refusal)
   }
 
-  Update { target, .. } = take self
-  :ready(Burn { mask: missing_fuses(row, target), target, row, seen: row })
+  Update { spare, target, .. } = take self
+  :ready(Burn { mask: missing_fuses(row, target), target, row, seen: row, spare })
 }
 
 fn row_refusal(earlier: Row, row: Row, target: Version) -> Refusal? {
@@ -197,6 +202,7 @@ pub fn Burn.replan(edit self, row: Row) fails Refusal {
   claim succeeds == is_plannable(old @seen, row, old @target)
   claim if fails Refusal(reason) { reason == row_fault(old @seen, row, old @target) }
   claim @row == row and @seen == (old @seen).after_burning(row.bits) and @target == old @target
+  claim @spare == old @spare
   claim if succeeds {
     is_pattern(row.after_burning(@mask).bits, @target)
   } else {
@@ -213,19 +219,14 @@ pub fn Burn.replan(edit self, row: Row) fails Refusal {
 // Ends the update as burned, even if it fails. `read_back` is the row as it was read after the
 // burn, or none if it couldn't be read. A fuse that any read showed burned counts as burned.
 pub fn Burn.finish(take self, read_back: Row?) fails Misburn {
-  spec reads_as_target = read_back is some(row) and is_pattern(row.bits, old @target)
-
-  claim succeeds == (reads_as_target and is_reachable(old @seen.bits, old @target))
-  claim (fails :not_read_back) == (read_back is none)
-  claim if fails :wrong_row(reported) { read_back == reported and not reads_as_target }
-  claim if fails :stray_fuse(position) {
-    reads_as_target
-      and position >= old @target
-      and has_fuse(old @seen.bits, position)
-      and is_reachable(old @seen.bits, position + 1)
-  }
+  claim succeeds == is_good_burn(old @target, old @seen, read_back)
+  claim if fails Misburn(reason) { is_misburn(reason, old @target, old @seen, read_back) }
 
   Burn { target, seen, .. } = take self
+  check_burn(target, seen, read_back)
+}
+
+fn check_burn(target: Version, seen: Row, read_back: Row?) fails Misburn {
   row = read_back else fail :not_read_back
   if row.decode() != :intact(target) { fail :wrong_row(row) }
   if not seen.can_reach(target) { fail :stray_fuse(seen.lowest_reachable() - 1) }
@@ -267,4 +268,25 @@ spec fn row_fault(earlier: Row, row: Row, target: Int) -> Refusal {
 // The row still has every fuse that the earlier reads showed, and can still reach the target.
 pub spec fn is_plannable(earlier: Row, row: Row, target: Int) -> Bool {
   is_reachable(row.bits, target) and covers(row, earlier)
+}
+
+spec fn reads_as(target: Int, read_back: Row?) -> Bool {
+  read_back is some(row) and is_pattern(row.bits, target)
+}
+
+// The row read back as the target, and no earlier read had a fuse past it.
+spec fn is_good_burn(target: Int, seen: Row, read_back: Row?) -> Bool {
+  reads_as(target, read_back) and is_reachable(seen.bits, target)
+}
+
+// The reason is true, and none applies that comes before it.
+spec fn is_misburn(reason: Misburn, target: Int, seen: Row, read_back: Row?) -> Bool {
+  match reason {
+    :not_read_back => read_back is none
+    :wrong_row(reported) => read_back == reported and not reads_as(target, read_back)
+    :stray_fuse(position) => reads_as(target, read_back)
+      and position >= target
+      and has_fuse(seen.bits, position)
+      and is_reachable(seen.bits, position + 1)
+  }
 }

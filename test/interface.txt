@@ -11,6 +11,8 @@ pub type Refusal = update.Refusal
 pub type Plan = update.Plan
 pub type Burn = update.Burn
 pub type Misburn = update.Misburn
+pub type PartBurned = update.PartBurned
+pub type Resumed = update.Resumed
 pub type BadRecord = record.BadRecord
 pub type RecordDamage = record.RecordDamage
 pub type Version = Int where 0 <= it <= fuse_count
@@ -63,6 +65,14 @@ pub fn Update.abandon(take self)
 pub fn Update.plan_burn(take self, row: Row) -> Plan
 pub fn Burn.replan(edit self, row: Row) fails Refusal
 pub fn Burn.finish(take self, read_back: Row?) fails Misburn
+pub type Resumed = nothing_saved | update(Update) | part_burned(PartBurned)
+pub fn Resumed.message(self) -> Text
+pub fn Update.save(self, serial: U128) -> [u8; 64]
+pub fn Burn.save(self, serial: U128) -> [u8; 64]
+pub fn PartBurned.save(self, serial: U128) -> [u8; 64]
+pub fn Update.resume(stored: [u8], serial: U128, row: Row) -> Resumed fails BadRecord
+pub unique type PartBurned { pub readonly spare: Slot, pub readonly target: Version, … } must finish
+pub fn PartBurned.finish(take self, read_back: Row?) fails Misburn
 pub type BadRecord =
   | damaged(RecordDamage)
   | unknown_format(u8)

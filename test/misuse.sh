@@ -1,5 +1,5 @@
 #!/bin/sh
-# Rules 6 and 7 rest on what the compiler refuses, which no claim or Stet test can show. So this
+# Rules 6, 7 and 11 rest on what the compiler refuses, which no claim or Stet test can show. So this
 # adds the package to a new project, as a user would, and checks that each misuse gets its error.
 set -eu
 
@@ -105,7 +105,7 @@ pub fn f(read: fuses.Row) -> u128.U128 { row.missing_fuses(read, 5) }'
 
 expect_error private-field "making a burn" '
 pub fn f(row: fuses.Row) -> fuses.Burn {
-  fuses.Burn { mask: u128.zero, target: 0, row, seen: row }
+  fuses.Burn { mask: u128.zero, target: 0, row, seen: row, spare: :b }
 }'
 
 expect_error private-field "making an update" '
@@ -121,6 +121,41 @@ done
 for change in 'mask = u128.max_value' 'target = 128' 'row.bits.low = 0' 'seen.bits.low = 0'; do
   expect_error private-field "burn.$change" "
 pub fn f(edit burn: fuses.Burn) { burn.$change }"
+done
+
+# Rule 11: a part-burned update is never abandoned, and rule 7 holds after resuming.
+
+expect_error not-finished "dropping what was resumed" '
+pub fn f(stored: [u8], row: fuses.Row) -> Text {
+  resumed = fuses.Update.resume(stored, u128.zero, row)
+  resumed.message()
+}'
+
+expect_error not-finished "dropping a part-burned update" '
+pub fn f(take part: fuses.PartBurned) -> Int { part.target }'
+
+expect_error unknown-member "abandoning a part-burned update" '
+pub fn f(take part: fuses.PartBurned) { part.abandon() }'
+
+expect_error not-yours "ending a part-burned update by taking it apart" '
+pub fn f(take part: fuses.PartBurned) { fuses.PartBurned { .. } = take part }'
+
+expect_error private-field "saving a part-burned update as an ordinary one" '
+pub fn f(part: fuses.PartBurned) -> [u8; 64] { part.update.save(u128.zero) }'
+
+expect_error private-field "finishing an ordinary update as a part-burned one" '
+pub fn f(take update: fuses.Update) {
+  fuses.PartBurned { spare: :b, target: 5, update }.finish(none)
+}'
+
+for change in 'spare = :a' 'target = 128'; do
+  expect_error private-field "part.$change" "
+pub fn f(edit part: fuses.PartBurned) { part.$change }"
+done
+
+for type in Update Burn PartBurned; do
+  expect_error not-finished "dropping a saved $type" "
+pub fn f(take unfinished: fuses.$type) -> [u8; 64] { unfinished.save(u128.zero) }"
 done
 
 exit $status

@@ -1,0 +1,133 @@
+// Saving and resuming. "Case n" is the ticket's, for an update of board 7 from version 3 in slot a
+// to version 5 in slot b.
+import fuses { PartBurned, Row, Slot, Update }
+import u128 { U128 }
+import ./plain { at_version, with_check }
+import ./tool {
+  burn_of, burning, confirmed, good_boot, ordinary, part_burned, read, record_of, refusal_of,
+  resume, serial, started, written,
+}
+
+test "a saved update goes on, and gets its mask (case 2)" {
+  update = confirmed()
+  _ = update.save(serial)
+  burn = burn_of(update.plan_burn(read(0x07)))
+  _ = burn.save(serial)
+  mask = burn.mask
+  burn.finish(read(0x1f))
+  expect mask == read(0x18).bits
+}
+
+test "a confirmation isn't saved, and the resumed update can be abandoned (case 2)" {
+  expect record_of(confirmed()) == record_of(written())
+  expect refusal_of(ordinary(resume(record_of(confirmed()), 0x07)), 0x07) == :not_booted
+}
+
+test "a boot doesn't confirm an update that was saved before its image was written (case 2)" {
+  var update = ordinary(resume(record_of(started()), 0x07))
+  update.record_boot(good_boot)
+  expect refusal_of(update, 0x07) == :not_written
+}
+
+test "a resumed update has the same spare slot and target" {
+  (running, spare) = each((Slot.a, Slot.b), (Slot.b, Slot.a))
+  target = each(0, 64, 128)
+  update = ordinary(resume(record_of(Update.start(read(0), target, running)), 0))
+  found = (update.spare, update.target)
+  update.abandon()
+  expect found == (spare, target)
+}
+
+test "an update whose mask was out is part-burned, and can be finished at once (case 5)" {
+  stored = record_of_burn([])
+  part_burned(resume(stored, 0x1f)).finish(read(0x1f))
+  expect part_burned(resume(stored, 0x07)).finish(read(0x07)) fails :wrong_row(read(0x07))
+  expect part_burned(resume(stored, 0x1f)).finish(none) fails :not_read_back
+}
+
+test "a mask of zero, or one that was taken away, still makes an update part-burned" {
+  var update = Update.start(read(0x1f), 5, running: :a)
+  update.record_written()
+  update.record_boot(good_boot)
+  burn = burn_of(update.plan_burn(read(0x1f)))
+  stored = burn.save(serial)
+  burn.finish(read(0x1f))
+  part_burned(resume(stored, 0x1f)).finish(read(0x1f))
+  part_burned(resume(record_of_burn([0x03]), 0x07)).finish(read(0x1f))
+}
+
+test "a new fuse makes an update part-burned, even one whose image wasn't written" {
+  part = part_burned(resume(record_of(started()), each(0x0f, 0x10)))
+  stored = part.save(serial)
+  part.finish(read(0x1f))
+  part_burned(resume(stored, 0x07)).finish(read(0x1f))
+}
+
+test "a fresh read that only misses fuses leaves an ordinary update, which still knows them" {
+  var update = ordinary(resume(record_of(written()), each(0x00, 0x03)))
+  update.record_boot(good_boot)
+  expect refusal_of(update, 0x03) == :fuse_cleared
+}
+
+test "a row that can't reach the target still resumes, and counts as a read" {
+  resumed = Update.resume(record_of(written()), serial, at_version(128))
+  expect part_burned(resumed).finish(read(0x1f)) fails :stray_fuse(127)
+}
+
+test "a fuse that only a refused read showed is still known after resuming (case 6)" {
+  expect part_burned(resume(record_of_burn([0x21f]), 0x1f)).finish(read(0x1f)) fails :stray_fuse(9)
+}
+
+test "a damaged record is refused, whatever the serial number (case 7)" {
+  given = each(serial, U128 { low: 8 })
+  stored = copy record_of(written())[..]
+  for at in 0..64 {
+    var changed = copy stored
+    changed[at] ^= 0x01
+    expect message(changed, given) fails :damaged(:failed_check)
+  }
+
+  expect message(stored[..63], given) fails :damaged(:wrong_size(63))
+  expect message(stored + [0], given) fails :damaged(:wrong_size(65))
+}
+
+test "another board's record is refused (case 7)" {
+  given = each(U128 { low: 8 }, U128 { high: 1 << 63, low: 7 })
+  expect message(record_of(written()), given) fails :other_board(serial)
+}
+
+test "an unknown format is refused (case 7)" {
+  var body = copy record_of(written())[..60]
+  body[0] = 2
+  expect message(with_check(body), serial) fails :unknown_format(2)
+}
+
+test "blank storage is nothing saved (case 7)" {
+  blank = each(List<u8>(), List.filled(64, u8(0x00)), List.filled(64, u8(0xff)))
+  expect message(blank, serial) == "no update is saved"
+}
+
+test "each kind of resumed update has its own message" {
+  expect message(record_of(written()), serial) == "resumed the update of slot b to version 5"
+  expect message(record_of_burn([]), serial)
+    == "resumed the part-burned update of slot b to version 5"
+}
+
+// Gets the mask 0x18, plans again from each read, and saves.
+fn record_of_burn(reads: [u64]) -> [u8; 64] {
+  var burn = burning()
+  for bits in reads {
+    burn.replan(read(bits)) catch _ {}
+  }
+
+  stored = burn.save(serial)
+  burn.finish(none) catch _ {}
+  stored
+}
+
+fn message(stored: [u8], given: U128) -> Text {
+  resumed = Update.resume(stored, given, read(0x07))
+  text = resumed.message()
+  tool.end(resumed)
+  text
+}
