@@ -24,6 +24,7 @@ pub type Plan = update.Plan
 pub type Burn = update.Burn
 pub type Misburn = update.Misburn
 pub type PartBurned = update.PartBurned
+pub type PartBurnedPlan = update.PartBurnedPlan
 pub type Resumed = update.Resumed
 
 pub type BadRecord = record.BadRecord

@@ -12,6 +12,7 @@ pub type Plan = update.Plan
 pub type Burn = update.Burn
 pub type Misburn = update.Misburn
 pub type PartBurned = update.PartBurned
+pub type PartBurnedPlan = update.PartBurnedPlan
 pub type Resumed = update.Resumed
 pub type BadRecord = record.BadRecord
 pub type RecordDamage = record.RecordDamage
@@ -72,6 +73,11 @@ pub fn Burn.save(self, serial: U128) -> [u8; 64]
 pub fn PartBurned.save(self, serial: U128) -> [u8; 64]
 pub fn Update.resume(stored: [u8], serial: U128, row: Row) -> Resumed fails BadRecord
 pub unique type PartBurned { pub readonly spare: Slot, pub readonly target: Version, … } must finish
+pub type PartBurnedPlan = ready(Burn) | refused(PartBurned, Refusal)
+pub fn PartBurned.record_written(edit self)
+pub fn PartBurned.record_boot(edit self, report: BootReport)
+pub fn PartBurned.why_unconfirmed(self) -> Refusal?
+pub fn PartBurned.plan_burn(take self, row: Row) -> PartBurnedPlan
 pub fn PartBurned.finish(take self, read_back: Row?) fails Misburn
 pub type BadRecord =
   | damaged(RecordDamage)

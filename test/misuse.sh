@@ -137,6 +137,14 @@ pub fn f(take part: fuses.PartBurned) -> Int { part.target }'
 expect_error unknown-member "abandoning a part-burned update" '
 pub fn f(take part: fuses.PartBurned) { part.abandon() }'
 
+expect_error unknown-member "abandoning a part-burned update whose plan was refused" '
+pub fn f(take part: fuses.PartBurned, row: fuses.Row) {
+  match part.plan_burn(row) {
+    :ready(burn) => burn.finish(none)
+    :refused(refused, _) => refused.abandon()
+  }
+}'
+
 expect_error not-yours "ending a part-burned update by taking it apart" '
 pub fn f(take part: fuses.PartBurned) { fuses.PartBurned { .. } = take part }'
 

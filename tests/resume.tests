@@ -1,6 +1,6 @@
 // Saving and resuming. "Case n" is the ticket's, for an update of board 7 from version 3 in slot a
 // to version 5 in slot b.
-import fuses { PartBurned, Row, Slot, Update }
+import fuses { BootReport, Burn, PartBurned, Refusal, Slot, Update }
 import u128 { U128 }
 import ./plain { at_version, with_check }
 import ./tool {
@@ -78,6 +78,46 @@ test "a fuse that only a refused read showed is still known after resuming (case
   expect part_burned(resume(record_of_burn([0x21f]), 0x1f)).finish(read(0x1f)) fails :stray_fuse(9)
 }
 
+test "a fuse that only a refused read showed stops a plan after resuming (case 6)" {
+  var part = part_burned(resume(record_of_burn([0x21f]), 0x1f))
+  part.record_boot(good_boot)
+  expect refused(part, 0x1f, :fuse_cleared).finish(read(0x1f)) fails :stray_fuse(9)
+}
+
+test "after a power cut, a new good boot gets the mask for the missing fuses (case 3)" {
+  var part = refused(part_burned(resume(record_of_burn([]), 0x17)), 0x17, :not_booted)
+  part.record_boot(BootReport { ..good_boot, slot: :a })
+  part = refused(part, 0x17, :wrong_slot)
+  part.record_boot(good_boot)
+  burn = planned(part, 0x17)
+  mask = burn.mask
+  burn.finish(read(0x1f))
+  expect mask == read(0x08).bits
+}
+
+test "a part-burned update stays so through a refused plan, a new write and a save" {
+  var part = refused(part_burned(resume(record_of(written()), 0x0f)), 0x0f, :not_booted)
+  part.record_written()
+  stored = part.save(serial)
+  part.finish(read(0x1f))
+  part_burned(resume(stored, each(0x07, 0x0f))).finish(read(0x1f))
+}
+
+test "a part-burned update needs its image written, and a boot since the latest write" {
+  var part = part_burned(resume(record_of(started()), 0x0f))
+  part.record_boot(good_boot)
+  var reasons: List<Refusal?> = [part.why_unconfirmed()]
+  for _ in 0..2 {
+    part.record_written()
+    reasons.push(part.why_unconfirmed())
+    part.record_boot(good_boot)
+    reasons.push(part.why_unconfirmed())
+  }
+
+  part.finish(read(0x1f))
+  expect reasons == [:not_written, :not_booted, none, :not_booted, none]
+}
+
 test "a damaged record is refused, whatever the serial number (case 7)" {
   given = each(serial, U128 { low: 8 })
   stored = copy record_of(written())[..]
@@ -123,6 +163,17 @@ fn record_of_burn(reads: [u64]) -> [u8; 64] {
   stored = burn.save(serial)
   burn.finish(none) catch _ {}
   stored
+}
+
+fn planned(take part: PartBurned, bits: u64) -> Burn {
+  :ready(burn) = part.plan_burn(read(bits)) else panic("the plan was refused")
+  burn
+}
+
+fn refused(take part: PartBurned, bits: u64, expected: Refusal) -> PartBurned {
+  :refused(again, reason) = part.plan_burn(read(bits)) else panic("the plan wasn't refused")
+  expect reason == expected
+  again
 }
 
 fn message(stored: [u8], given: U128) -> Text {
