@@ -25,6 +25,7 @@ pub type Burn = update.Burn
 pub type Misburn = update.Misburn
 pub type PartBurned = update.PartBurned
 pub type PartBurnedPlan = update.PartBurnedPlan
+pub type Pause<T: Any + Owned, E: Owned> = update.Pause<T, E>
 pub type Resumed = update.Resumed
 
 pub type BadRecord = record.BadRecord

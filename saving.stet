@@ -33,6 +33,44 @@ pub fn PartBurned.save(self, serial: U128) -> [u8; 64] {
   @to_record(serial).encode()
 }
 
+// If the record wasn't stored, this gives back the update as it was, with the failure of `store`.
+pub type Pause<T: Any + Owned, E: Owned> = paused | not_stored(T, E)
+
+// Passes the record to `store`, and then lets go of the update so that the tool can exit. `store`
+// has to fail unless the record would survive a power cut.
+pub fn Update.pause<E: Owned>(
+  take self,
+  serial: U128,
+  store: fn([u8]) fails E,
+) -> Pause<Update, E> {
+  claim if result is :not_stored(kept, _) { identical(kept, old self) }
+
+  store(@save(serial)) catch e { return :not_stored(take self, e) }
+  Update { .. } = take self
+  :paused
+}
+
+pub fn Burn.pause<E: Owned>(take self, serial: U128, store: fn([u8]) fails E) -> Pause<Burn, E> {
+  claim if result is :not_stored(kept, _) { identical(kept, old self) }
+
+  store(@save(serial)) catch e { return :not_stored(take self, e) }
+  Burn { .. } = take self
+  :paused
+}
+
+pub fn PartBurned.pause<E: Owned>(
+  take self,
+  serial: U128,
+  store: fn([u8]) fails E,
+) -> Pause<PartBurned, E> {
+  claim if result is :not_stored(kept, _) { identical(kept, old self) }
+
+  store(@save(serial)) catch e { return :not_stored(take self, e) }
+  PartBurned { update, .. } = take self
+  Update { .. } = take update
+  :paused
+}
+
 fn Update.to_record(self, serial: U128) -> Record {
   Record {
     serial,

@@ -13,6 +13,7 @@ pub type Burn = update.Burn
 pub type Misburn = update.Misburn
 pub type PartBurned = update.PartBurned
 pub type PartBurnedPlan = update.PartBurnedPlan
+pub type Pause<T: Any + Owned, E: Owned> = update.Pause<T, E>
 pub type Resumed = update.Resumed
 pub type BadRecord = record.BadRecord
 pub type RecordDamage = record.RecordDamage
@@ -71,6 +72,10 @@ pub fn Resumed.message(self) -> Text
 pub fn Update.save(self, serial: U128) -> [u8; 64]
 pub fn Burn.save(self, serial: U128) -> [u8; 64]
 pub fn PartBurned.save(self, serial: U128) -> [u8; 64]
+pub type Pause<T: Any + Owned, E: Owned> = paused | not_stored(T, E)
+pub fn Update.pause<E: Owned>(take self, serial: U128, store: fn([u8]) fails E) -> Pause<Update, E>
+pub fn Burn.pause<E: Owned>(take self, serial: U128, store: fn([u8]) fails E) -> Pause<Burn, E>
+pub fn PartBurned.pause<E: Owned>(take self, serial: U128, store: fn([u8]) fails E) -> Pause<PartBurned, E>
 pub fn Update.resume(stored: [u8], serial: U128, row: Row) -> Resumed fails BadRecord
 pub unique type PartBurned { pub readonly spare: Slot, pub readonly target: Version, … } must finish
 pub type PartBurnedPlan = ready(Burn) | refused(PartBurned, Refusal)

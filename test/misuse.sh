@@ -164,6 +164,28 @@ done
 for type in Update Burn PartBurned; do
   expect_error not-finished "dropping a saved $type" "
 pub fn f(take unfinished: fuses.$type) -> [u8; 64] { unfinished.save(u128.zero) }"
+
+  expect_error not-finished "dropping a $type whose record wasn't stored" "
+pub fn f(take unfinished: fuses.$type, store: fn([u8]) fails fuses.WrongSize) {
+  match unfinished.pause(u128.zero, store) {
+    :paused => {}
+    :not_stored(_, reason) => fail reason
+  }
+}"
+
+  expect_error use-after-move "using a paused $type" "
+pub fn f(take unfinished: fuses.$type, store: fn([u8]) fails fuses.WrongSize) -> Int {
+  :paused = unfinished.pause(u128.zero, store) else panic(\"not stored\")
+  unfinished.target
+}"
 done
+
+expect_error unknown-member "abandoning a part-burned update whose record wasn't stored" '
+pub fn f(take part: fuses.PartBurned, store: fn([u8]) fails fuses.WrongSize) {
+  match part.pause(u128.zero, store) {
+    :paused => {}
+    :not_stored(kept, _) => kept.abandon()
+  }
+}'
 
 exit $status

@@ -1,0 +1,71 @@
+// "Case n" is the ticket's.
+import ./tool {
+  burn_of, burning, confirmed, good_boot, ordinary, part_burned, read, record_of, resume, serial,
+  written,
+}
+
+type StoreError = full
+
+type Storage { bytes: List<u8> = [], is_full: Bool = false }
+
+fn Storage.store(edit self, record: [u8]) {
+  if @is_full { fail StoreError.full }
+  @bytes = copy record
+}
+
+test "an update that's paused for a reboot needs a good boot, and then burns (case 1)" {
+  var storage = Storage {}
+  :paused = written().pause(serial, record => storage.store(record)) else panic("it wasn't stored")
+
+  plan = ordinary(resume(storage.bytes, 0x07)).plan_burn(read(0x07))
+  :refused(refused, reason) = take plan else panic("the plan wasn't refused")
+  var update = take refused
+  found = (update.spare, update.target, reason)
+  update.record_boot(good_boot)
+  burn = burn_of(update.plan_burn(read(0x07)))
+  mask = burn.mask
+  burn.finish(read(0x1f))
+  expect found == (:b, 5, :not_booted) and mask == read(0x18).bits
+}
+
+test "a part-burned update is still part-burned after a new write and a pause (case 4)" {
+  var part = part_burned(resume(record_of(written()), 0x0f)), storage = Storage {}
+  part.record_written()
+  :paused = part.pause(serial, record => storage.store(record)) else panic("it wasn't stored")
+  part_burned(resume(storage.bytes, 0x0f)).finish(read(0x1f))
+}
+
+test "a paused burn comes back part-burned" {
+  var storage = Storage {}
+  :paused = burning().pause(serial, record => storage.store(record)) else panic("it wasn't stored")
+  part_burned(resume(storage.bytes, 0x07)).finish(read(0x1f))
+}
+
+test "if storing fails, the tool is told, and its update is still confirmed (case 8)" {
+  var storage = Storage { is_full: true }
+  pause = confirmed().pause(serial, record => storage.store(record))
+  :not_stored(update, error) = take pause else panic("it was paused")
+  burn = burn_of(update.plan_burn(read(0x07)))
+  mask = burn.mask
+  burn.finish(read(0x1f))
+  expect error == :full and mask == read(0x18).bits
+}
+
+test "if storing fails, a burn keeps its mask" {
+  var storage = Storage { is_full: true }
+  pause = burning().pause(serial, record => storage.store(record))
+  :not_stored(burn, error) = take pause else panic("it was paused")
+  mask = burn.mask
+  burn.finish(read(0x1f))
+  expect error == :full and mask == read(0x18).bits
+}
+
+test "if storing fails, a part-burned update keeps its confirmation" {
+  var part = part_burned(resume(record_of(written()), 0x0f)), storage = Storage { is_full: true }
+  part.record_boot(good_boot)
+  pause = part.pause(serial, record => storage.store(record))
+  :not_stored(kept, error) = take pause else panic("it was paused")
+  refusal = kept.why_unconfirmed()
+  kept.finish(read(0x1f))
+  expect error == :full and refusal is none
+}
