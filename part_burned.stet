@@ -77,3 +77,9 @@ pub fn PartBurned.finish(take self, read_back: Row?) fails Misburn {
   Update { target, seen, .. } = take update
   check_burn(target, seen, read_back)
 }
+
+pub spec fn PartBurned.fuses_seen(self) -> Row { @update.seen }
+
+pub spec fn PartBurned.is_written(self) -> Bool { @update.is_written() }
+
+pub spec fn PartBurned.is_confirmed(self) -> Bool { @update.is_confirmed() }

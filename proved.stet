@@ -1,10 +1,14 @@
 // Rules that span several calls, in the terms that a user of the package sees. This file is only
 // here for its proofs.
+
+// A claim says nothing of a call that panics, so each `panic` here is proved unreachable.
+must not panic
+
 import crc
 import u128 { U128 }
-import ./record { Record, has_good_check, is_blank }
+import ./record { BadRecord, Record, has_good_check, is_blank }
 import ./row { Row, Version, covers, has_fuse, is_pattern, is_reachable, missing_fuses }
-import ./update { BootReport, Burn, Slot, Update, is_plannable }
+import ./update { BootReport, Burn, PartBurned, Slot, Update, is_plannable }
 
 // No burn at all, planned or not, gives a version that the row was said not to reach.
 pub proof fn nothing_else_is_reachable(row: Row, mask: U128) {
@@ -82,7 +86,7 @@ pub fn run_update(first_read: Row, target: Int, running: Slot, events: [Event], 
   }
 }
 
-type Progress = waiting(Update) | burning(Burn)
+pub type Progress = waiting(Update) | burning(Burn) | part_burned(PartBurned)
 
 pub data Outcome {
   mask: U128 = u128.zero,    // What the tool is left holding, which is zero if it never got one.
@@ -139,6 +143,7 @@ pub fn outcome_of_reads(first_read: Row, target: Int, reads: [Row], read_back: R
         and waiting.is_confirmed()
         and (at == 0 or not is_plannable(waiting.fuses_seen(), reads[at - 1], target))
       :burning(burn) => burn.target == target and at > 0 and burn.row == reads[at - 1]
+      :part_burned(_) => false
     }
 
     progress = plan_from(take progress, row)
@@ -154,6 +159,127 @@ pub fn outcome_of_reads(first_read: Row, target: Int, reads: [Row], read_back: R
       burn.finish(read_back) catch _ { return Outcome { mask } }
       Outcome { mask, is_success: true }
     }
+    :part_burned(_) => panic("only resuming makes an update part-burned")
+  }
+}
+
+// A restart pauses the update, and resumes it with that read.
+pub type Step = write | boot(BootReport) | read(Row) | restart(Row)
+
+// Takes any unfinished update through any steps.
+pub fn after_steps(take first: Progress, serial: U128, steps: [Step]) -> Progress {
+  // No fuse is forgotten.
+  claim covers(result.fuses_seen(), (old first).fuses_seen())
+  claim every step in steps { knows_fuses(result.fuses_seen(), step) }
+
+  // Only a waiting update can be abandoned, and no other ever becomes one.
+  claim if result is :waiting(_) { old first is :waiting(_) }
+
+  // There's no mask without a good boot, of the same slot and target.
+  claim result.good_boot() == (old first).good_boot()
+  claim if result.is_confirmed() {
+    (old first).is_confirmed() or steps.has(:boot((old first).good_boot()))
+  }
+
+  var progress = take first
+  for at, step in steps {
+    invariant covers(progress.fuses_seen(), (old first).fuses_seen())
+    invariant every earlier in steps[..at] { knows_fuses(progress.fuses_seen(), earlier) }
+    invariant if progress is :waiting(_) { old first is :waiting(_) }
+    invariant progress.good_boot() == (old first).good_boot()
+    invariant if progress.is_confirmed() {
+      (old first).is_confirmed() or steps[..at].has(:boot((old first).good_boot()))
+    }
+
+    match step {
+      :write => match edit progress {
+        :waiting(update) => update.record_written()
+        :part_burned(part) => part.record_written()
+        :burning(_) => {}
+      }
+      :boot(report) => match edit progress {
+        :waiting(update) => update.record_boot(report)
+        :part_burned(part) => part.record_boot(report)
+        :burning(_) => {}
+      }
+      :read(row) => { progress = plan_from(take progress, row) }
+      :restart(row) => { progress = restart(take progress, serial, row) }
+    }
+  }
+
+  progress
+}
+
+// Resumes from any bytes at all, forged or not, and then takes any steps.
+pub fn after_resuming(stored: [u8], serial: U128, row: Row, steps: [Step]) -> Progress? {
+  claim if result is some(:burning(burn)) {
+    steps.has(:boot(BootReport { slot: burn.spare_slot(), version: burn.target, is_healthy: true }))
+  }
+
+  after_steps(try resume(stored, serial, row), serial, steps)
+}
+
+// An update's own record always resumes, whatever the row reads as.
+pub fn restart(take progress: Progress, serial: U128, row: Row) -> Progress {
+  claim result.good_boot() == (old progress).good_boot()
+  claim result.is_written() == (old progress).is_written()
+  claim result.fuses_seen() == (old progress).fuses_seen().after_burning(row.bits)
+  claim not result.is_confirmed()
+  claim (result is :waiting(_))
+    == (old progress is :waiting(_) and covers((old progress).fuses_seen(), row))
+
+  var storage = Storage { bytes: [], is_full: false }
+  none = pause(take progress, serial, edit storage) else panic("the storage has room")
+  resume(storage.bytes, serial, row) else panic("an update's own record resumes")
+}
+
+pub data Storage { bytes: List<u8>, is_full: Bool }
+
+type StoreError = full
+
+fn Storage.store(edit self, record: [u8]) {
+  if @is_full { fail StoreError.full }
+  @bytes = copy record
+}
+
+// Returns the update if the tool still has it.
+pub fn pause(take progress: Progress, serial: U128, edit storage: Storage) -> Progress? {
+  claim if old storage.is_full {
+    result is some(kept) and identical(kept, old progress)
+  } else {
+    result is none and storage.bytes == (old progress).save(serial)[..]
+  }
+
+  match take progress {
+    :waiting(update) => match update.pause(serial, record => storage.store(record)) {
+      :paused => none
+      :not_stored(kept, _) => :waiting(kept)
+    }
+    :burning(burn) => match burn.pause(serial, record => storage.store(record)) {
+      :paused => none
+      :not_stored(kept, _) => :burning(kept)
+    }
+    :part_burned(part) => match part.pause(serial, record => storage.store(record)) {
+      :paused => none
+      :not_stored(kept, _) => :part_burned(kept)
+    }
+  }
+}
+
+fn Progress.save(self, serial: U128) -> [u8; 64] {
+  match self {
+    :waiting(update) => update.save(serial)
+    :burning(burn) => burn.save(serial)
+    :part_burned(part) => part.save(serial)
+  }
+}
+
+fn resume(stored: [u8], serial: U128, row: Row) -> Progress? {
+  resumed = Update.resume(stored, serial, row) catch _ { return none }
+  match take resumed {
+    :nothing_saved => none
+    :update(update) => :waiting(update)
+    :part_burned(part) => :part_burned(part)
   }
 }
 
@@ -168,6 +294,10 @@ fn plan_from(take progress: Progress, row: Row) -> Progress {
       burn.replan(row) catch _ {}
       :burning(burn)
     }
+    :part_burned(part) => match part.plan_burn(row) {
+      :ready(burn) => :burning(burn)
+      :refused(refused, _) => :part_burned(refused)
+    }
   }
 }
 
@@ -175,6 +305,40 @@ spec fn Progress.fuses_seen(self) -> Row {
   match self {
     :waiting(update) => update.fuses_seen()
     :burning(burn) => burn.fuses_seen()
+    :part_burned(part) => part.fuses_seen()
+  }
+}
+
+spec fn Progress.is_written(self) -> Bool {
+  match self {
+    :waiting(update) => update.is_written()
+    :burning(_) => true
+    :part_burned(part) => part.is_written()
+  }
+}
+
+// It has a mask, or its slot is confirmed.
+spec fn Progress.is_confirmed(self) -> Bool {
+  match self {
+    :waiting(update) => update.is_confirmed()
+    :burning(_) => true
+    :part_burned(part) => part.is_confirmed()
+  }
+}
+
+// A healthy boot of the update's spare slot, at its target.
+spec fn Progress.good_boot(self) -> BootReport {
+  match self {
+    :waiting(update) => BootReport { slot: update.spare, version: update.target, is_healthy: true }
+    :burning(burn) => BootReport { slot: burn.spare_slot(), version: burn.target, is_healthy: true }
+    :part_burned(part) => BootReport { slot: part.spare, version: part.target, is_healthy: true }
+  }
+}
+
+spec fn knows_fuses(seen: Row, step: Step) -> Bool {
+  match step {
+    :read(row) | :restart(row) => covers(seen, row)
+    :write | :boot(_) => true
   }
 }
 

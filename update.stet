@@ -236,6 +236,8 @@ pub spec fn Update.fuses_seen(self) -> Row { @seen }
 
 pub spec fn Burn.fuses_seen(self) -> Row { @seen }
 
+pub spec fn Burn.spare_slot(self) -> Slot { @spare }
+
 pub spec fn Update.is_written(self) -> Bool { @stage is not :started }
 
 // The latest boot since the image was written was of that image, in the spare slot, and healthy.
