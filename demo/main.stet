@@ -1,5 +1,6 @@
-// An update tool for a simulated board. To write your own, start from `install`.
-import fuses { BootReport, Row, Slot, Update }
+// Two update tools for a simulated board. To write one that runs on another machine, start from
+// `install`. For one that runs on the board, start from `write_and_pause` and `carry_on`.
+import fuses { BootReport, Burn, Row, Slot, Update }
 import u128 { U128 }
 
 data Image { version: Int, is_healthy: Bool = true }
@@ -10,6 +11,16 @@ type Board {
   running: Slot = :a,
   weak_fuses: U128 = u128.zero,
   spare_image: Image? = none,
+  serial: U128 = U128 { low: 7 },
+  stored: List<u8> = [],  // This survives a reboot or a power cut.
+  is_storage_full: Bool = false,
+  loses_power_in_burn: Bool = false,
+}
+
+type StorageFull {}
+
+StorageFull is Shown {
+  fn text(self) -> Text { "there's no room to store the record" }
 }
 
 fn Board.read_fuses(self) -> Row { @row }
@@ -25,6 +36,14 @@ fn Board.burn(edit self, mask: U128) {
   @row = @row.after_burning(mask.bit_and(@weak_fuses.bit_not()))
   @weak_fuses = @weak_fuses.bit_and(mask.bit_not())
 }
+
+// A real board has to replace the old record in one step, or a power cut could damage both.
+fn Board.store(edit self, record: [u8]) {
+  if @is_storage_full { fail StorageFull {} }
+  @stored = copy record
+}
+
+fn Board.erase_record(edit self) { @stored.clear() }
 
 fn install(edit board: Board, image: Image) {
   var update = Update.start(board.read_fuses(), image.version, board.running)
@@ -53,6 +72,91 @@ fn install(edit board: Board, image: Image) {
   burn.finish(board.read_fuses())
 }
 
+// Writes the image, and lets go of the update so that the tool can exit and the board can reboot.
+fn write_and_pause(edit board: Board, image: Image) {
+  var update = Update.start(board.read_fuses(), image.version, board.running)
+  board.write_spare(image)
+  update.record_written()
+  serial = board.serial
+  match update.pause(serial, record => board.store(record)) {
+    :paused => Console.print("  paused")
+    :not_stored(kept, reason) => {
+      kept.abandon()
+      fail reason
+    }
+  }
+}
+
+// Runs after every boot.
+fn carry_on(edit board: Board, report: BootReport) {
+  resumed = Update.resume(board.stored, board.serial, board.read_fuses())
+  Console.print("  booted slot {report.slot.name}: {resumed.message()}")
+  match take resumed {
+    :nothing_saved => {}
+    :update(saved) => {
+      var update = take saved
+      update.record_boot(report)
+      match update.plan_burn(board.read_fuses()) {
+        :ready(burn) => burn_and_finish(edit board, burn, report.slot)
+        :refused(refused, reason) => {
+          refused.abandon()
+          board.erase_record()
+          fail reason
+        }
+      }
+    }
+    :part_burned(saved) => {
+      // The fresh read may be all that shows it to be part-burned, so save that at once.
+      var part = take saved
+      board.store(part.save(board.serial)) catch e { Console.print("  not saved: {e}") }
+      part.record_boot(report)
+      match part.plan_burn(board.read_fuses()) {
+        :ready(burn) => burn_and_finish(edit board, burn, report.slot)
+        :refused(refused, reason) => {
+          Console.print("  no mask: {reason}")
+          refused.finish(board.read_fuses()) catch e {
+            board.erase_record()
+            fail e
+          }
+
+          board.erase_record()
+        }
+      }
+    }
+  }
+}
+
+fn burn_and_finish(edit board: Board, take burn: Burn, new_slot: Slot) {
+  // Switch slots first, since the boot loader may reject the old image once a fuse is burned.
+  board.running = new_slot
+  for tries in 0..=3 {
+    // Save after each read, and burn nothing until the record says that the mask is out.
+    board.store(burn.save(board.serial)) catch e {
+      Console.print("  not saved: {e}")
+      break
+    }
+
+    if burn.mask == u128.zero or tries == 3 { break }
+    Console.print("  burning 0x{burn.mask.hex(1)}")
+    board.burn(burn.mask)
+    if board.loses_power_in_burn { return cut_power(burn) }
+    burn.replan(board.read_fuses()) catch _ {}  // The mask is then zero, and `finish` says why.
+  }
+
+  burn.finish(board.read_fuses()) catch e {
+    board.erase_record()
+    fail e
+  }
+
+  board.erase_record()
+}
+
+// This is the simulation's, and not for a real tool. It loses the update and stores nothing.
+fn cut_power(take burn: Burn) {
+  :paused = burn.pause<StorageFull>(u128.zero, _ => {}) else panic("nothing can fail to be stored")
+  Console.print("  the power fails")
+}
+
 fn describe(row: Row) -> Text {
   match row.decode() {
     :intact(version) => "version {version}"
@@ -67,8 +171,24 @@ fn show_install(title: Str, edit board: Board, image: Image) {
   Console.print("  now {describe(board.row)}, running slot {board.running.name}")
 }
 
+// Updates the board to version 5, and boots the new slot twice.
+fn show_on_board(title: Str, take board: Board) {
+  Console.print("{title}, from {describe(board.row)}")
+  write_and_pause(edit board, Image { version: 5 }) catch e {
+    return Console.print("  failed: {e}")
+  }
+
+  report = board.try_spare()
+  for _ in 0..2 {
+    carry_on(edit board, report) catch e { Console.print("  failed: {e}") }
+    Console.print("  now {describe(board.row)}, running slot {board.running.name}")
+    board.loses_power_in_burn = false
+  }
+}
+
 fn main() {
-  var board = Board { row: Row { bits: U128 { low: 0b111 } }, weak_fuses: U128 { low: 1 << 6 } }
+  version_3 = Row { bits: U128 { low: 0b111 } }
+  var board = Board { row: version_3, weak_fuses: U128 { low: 1 << 6 } }
   show_install("A good update", edit board, Image { version: 5 })
   show_install("An unhealthy image", edit board, Image { version: 6, is_healthy: false })
   show_install("A rollback", edit board, Image { version: 4 })
@@ -76,4 +196,13 @@ fn main() {
 
   var damaged = Board { row: Row { bits: U128 { low: 0b10_0011 } } }
   show_install("A repair", edit damaged, Image { version: 6 })
+
+  show_on_board("A reboot", Board { row: version_3 })
+
+  // Fuse 3 hasn't taken yet when the power fails.
+  show_on_board("A power cut", Board {
+    row: version_3,
+    weak_fuses: U128 { low: 1 << 3 },
+    loses_power_in_burn: true,
+  })
 }

@@ -20,5 +20,65 @@ test "the demo burns for the good images, and for no others" {
     "A repair, from damaged at fuse 2, can reach 6 to 128",
     "  burning 0x1c",
     "  now version 6, running slot b",
+    "A reboot, from version 3",
+    "  paused",
+    "  booted slot b: resumed the update of slot b to version 5",
+    "  burning 0x18",
+    "  now version 5, running slot b",
+    "  booted slot b: no update is saved",
+    "  now version 5, running slot b",
+    "A power cut, from version 3",
+    "  paused",
+    "  booted slot b: resumed the update of slot b to version 5",
+    "  burning 0x18",
+    "  the power fails",
+    "  now damaged at fuse 3, can reach 5 to 128, running slot b",
+    "  booted slot b: resumed the part-burned update of slot b to version 5",
+    "  burning 0x8",
+    "  now version 5, running slot b",
   ]
+}
+
+const version_3 = Row { bits: U128 { low: 0b111 } }
+const good_boot = BootReport { slot: :b, version: 5, is_healthy: true }
+const bad_boot = BootReport { ..good_boot, is_healthy: false }
+
+fn paused_board() -> Board {
+  var board = Board { row: version_3 }
+  write_and_pause(edit board, Image { version: 5 })
+  board
+}
+
+test "the tool on the board doesn't pause without storing" with Console = FakeStdout.new() {
+  var board = Board { row: version_3, is_storage_full: true }
+  expect write_and_pause(edit board, Image { version: 5 }) fails StorageFull {}
+}
+
+test "the tool on the board burns nothing that it can't save first"
+    with Console = FakeStdout.new() {
+  var board = paused_board()
+  board.is_storage_full = true
+  expect carry_on(edit board, good_boot) fails :wrong_row(version_3)
+  expect board.row == version_3 and board.stored.is_empty()
+}
+
+test "after a bad boot, it abandons the update and erases it" with Console = FakeStdout.new() {
+  var board = paused_board()
+  expect carry_on(edit board, bad_boot) fails :unhealthy
+  expect board.row == version_3 and board.running == :a and board.stored.is_empty()
+}
+
+test "after a power cut and a bad boot, it finishes with no mask" with Console = FakeStdout.new() {
+  var board = paused_board()
+  board.loses_power_in_burn = true
+  board.weak_fuses = each(u128.zero, U128 { low: 1 << 3 })
+  carry_on(edit board, good_boot)
+  after_cut = board.row
+  if after_cut.decode() is :intact(5) {
+    carry_on(edit board, bad_boot)
+  } else {
+    expect carry_on(edit board, bad_boot) fails :wrong_row(after_cut)
+  }
+
+  expect board.row == after_cut and board.stored.is_empty()
 }
