@@ -1,8 +1,8 @@
 # fuses
 A package for update tools whose board keeps its firmware's security version in a row of 128 one-time
 fuses. Version n means that the lowest n fuses are burned. The package decodes a row, follows an
-update, and hands back the burn mask once the new slot has booted and reported healthy. Your tool does
-all the talking to the board.
+update, and hands back the burn mask once the new slot has booted and reported healthy. An update can be
+saved, and resumed after a reboot or a power cut. Your tool does all the talking to the board.
 
 Add it with `stet add DIR board/fuses`, where DIR is this folder.
 
@@ -43,7 +43,8 @@ fn main() {
 }
 ```
 
-demo/main.stet is a whole tool for a simulated board, with a rollback, a weak fuse and a repair.
+That tool never saves. demo/main.stet has a whole one like it for a simulated board, with a rollback, a
+weak fuse and a repair, and another that runs on the board, through a reboot and a power cut in mid-burn.
 `stet build demo/main.stet -o tmp/demo` builds it.
 
 | Call | What it does |
@@ -59,6 +60,55 @@ demo/main.stet is a whole tool for a simulated board, with a rollback, a weak fu
 | `update.abandon()` | Ends the update with no mask. |
 | `burn.mask`, `burn.replan(row)` | Give the fuses to burn, and narrow them to those that didn't take. If `replan` fails, there's no plan, and the mask is zero until one succeeds. |
 | `burn.finish(read_back)` | Ends the update as burned. It fails unless the row read back as the target, and no earlier read showed a fuse past it. Pass none if it couldn't be read. |
+
+## Saving and resuming
+An unfinished update is an `Update`, a `Burn` or a `PartBurned`, and each has `save` and `pause`. The
+board's serial number is a `U128`.
+
+| Call | What it does |
+|-|-|
+| `update.save(serial)` | Returns the 64-byte record for you to store. The update goes on. |
+| `update.pause(serial, record => store(record))` | Calls your function to store the record, and returns `:paused`, so that you can exit. If your function fails, it returns `:not_stored(update, failure)`, with the update as it was. |
+| `Update.resume(stored, serial, row)` | Returns `:nothing_saved`, `:update(update)` or `:part_burned(part)`, each with a `message()`. It fails with `:damaged(why)`, `:unknown_format(number)` or `:other_board(serial)`. Give it a fresh read, which never stops it. |
+| `part.record_written()`, `part.record_boot(report)`, `part.why_unconfirmed()`, `part.plan_burn(row)` | Work as an `Update`'s do. A refusal gives back the `PartBurned`. |
+| `part.finish(read_back)` | Works as `burn.finish` does, at any time, with no mask or confirmation. |
+
+A resumed update has its target and spare slot, knows whether the image was written, and knows every fuse
+that was read as burned. It has no boot report, so it needs a new healthy one before any mask. It's
+part-burned if its mask had ever been handed out when it was saved, or if the fresh read has a burned fuse
+that the record doesn't. It then stays part-burned, and can't be abandoned.
+
+### When to save
+A power cut loses whatever happened since the last record that you stored. So save:
+- After you record the write, and before you reboot. `pause` does that.
+- Once you have a mask, and **before you burn any of it.** If you can't store that record, don't burn.
+- After any other read that might show a new fuse: a refused plan, each `replan`, and a `resume` that
+  comes back part-burned.
+
+Replace the old record in one step, as by writing a new file and renaming it, and don't report success
+until the new one would survive a power cut. A half-written record is damaged, and its update is lost.
+
+### When to erase
+Erase the record **after** `finish` or `abandon`, even if `finish` failed, and before you start another
+update. To erase it, leave no bytes, or only 0x00, or only 0xFF. If you erase it first, a power cut can
+lose a part-burned update. Resume at each boot, and only start an update if nothing is saved.
+
+If `resume` fails, there's no update to end. A record in an unknown format may be a newer firmware's, so
+keep it unless you mean to give that update up. Otherwise report it, erase it, and start a new update from
+the row as it reads. That can repair a half-burned row, but knows none of the old reads.
+
+### If an ended update's record is left behind
+Nothing in a record says that its update ended, so it resumes as it was when it was saved, and has to be
+ended again. It still needs a new healthy boot before any mask, and still can't lower the version.
+- **One that was burned** comes back part-burned. Finishing it again succeeds if the row is the target and
+  the record has no fuse past it. It doesn't know of the row that the first `finish` was given, so it can
+  succeed where that one failed.
+- **One that was abandoned** comes back as an ordinary update, and can be abandoned again. But it gets its
+  mask after all, if the record has the image as written and the spare slot boots healthy at its target.
+- **If a later update has burned more fuses,** either kind comes back part-burned. If those are past its
+  target, it gets no mask, and `finish` fails, though the board is fine.
+
+If an update had nothing to burn, and was last saved before its mask, it comes back as an ordinary one.
 
 ## The record
 A record has 64 bytes. Each number in it has its lowest byte first.
@@ -91,12 +141,12 @@ neither a written image nor a burned fuse. It may have fuses past its target, si
 them. A later format has to keep the size, byte 0 and the check, so that this one can tell it from damage.
 
 ## What's proved
-These hold for every row and every target.
+These hold for every row, target, serial number and stored record.
 - A row reads as version n exactly when its lowest n fuses are burned and no others. Any other row
   reads as damaged, with its lowest gap.
 - The versions that a row is said to reach are exactly those that some burn gives.
-- `burn.mask` has no fuse that was burned in any row given to that update's `start`, `plan_burn` or
-  `replan`, even a row that was refused.
+- `burn.mask` has no fuse that was burned in any row given to that update's `start`, `plan_burn`,
+  `replan` or `resume`, even a row that was refused.
 - Burning it on the latest of those rows leaves exactly the target's pattern. If that row was refused,
   the mask is zero instead.
 - No plan lowers the version, or goes above 128.
@@ -106,22 +156,34 @@ These hold for every row and every target.
 - `finish` succeeds exactly when the row that it's given is the target's pattern, and no earlier row of
   that update had a fuse outside that pattern.
 - A raw row is accepted exactly when it has 16 bytes, and converts back to the same bytes.
+- A record has the layout above. With any one byte changed, it's damaged.
+- An update's own record always resumes on its board, whatever the row reads as, with the same target,
+  spare slot and knowledge of the write. It's part-burned exactly when described above.
+- Through any writes, boots, plans, pauses and resumes, an update forgets no fuse that a read showed
+  burned, and one that's part-burned or has had a mask never becomes one that can be abandoned.
+- No stored bytes, even forged ones, give a mask without a healthy boot of the spare slot, at the target,
+  reported after resuming.
+- Stored bytes are nothing saved exactly when they're empty, all 0x00 or all 0xFF.
+- `pause` stores the bytes that `save` gives, and lets go only if that succeeded. Otherwise it gives back
+  the same update. That's proved for one sample storing function, which may succeed or fail.
 - Each refusal or failure gives a reason that's true, with the right numbers. If several apply, it gives
   the first in the order that NOTES.md lists.
 - No call panics.
 
 ## What the compiler checks
-It rejects a program that drops an update without burning or abandoning it, abandons one whose mask is
-out, makes or alters an `Update` or a `Burn` itself, or calls the function that works out masks. That
-comes from the package's types and from what it keeps private, so no claim covers it, and two scripts
-test it. test/misuse.sh tries each misuse in a project of its own. test/routes.sh fails on any change to
-the public calls, types and fields, so that someone has to look at it.
+It rejects a program that drops an update without burning, abandoning or pausing it, abandons one that's
+part-burned or whose mask is out, makes or alters an `Update`, a `Burn` or a `PartBurned` other than by
+the calls above, or calls the function that works out masks. That comes from the package's types and from
+what it keeps private, so no claim covers it, and two scripts test it. test/misuse.sh tries each misuse in
+a project of its own. test/routes.sh fails on any change to the public calls, types and fields, so that
+someone has to look at it.
 
 ## What's only tested
 - The words of each message.
+- That the check is the same CRC-32 as zlib's, and as the one described above.
 - The demo.
 
-tests/ also compares rows, masks and whole updates with plain models.
+tests/ also compares rows, masks and whole updates, restarts included, with plain models.
 
 ## Where the proofs stop
 - The package has to trust the rows and the boot reports that you give it. It can't know of a fuse that
@@ -130,5 +192,9 @@ tests/ also compares rows, masks and whole updates with plain models.
   slot. Run one update at a time on each board, and abandon one whose write fails partway.
 - It can't see what your tool burns. A mask is just a number, so a copy from before a `replan` is out of
   date. Read `burn.mask` again each time.
-- A panic in your tool or a power cut can still lose an update, since it's only in memory. Start a new
-  one from the row as it then reads.
+- It can't see what you store. The proofs are about resuming from the latest save, so a read after that
+  is lost in a power cut or a panic, as is a whole update that was never saved. `pause` believes your
+  function when it returns. Resuming a record twice, or while its update is live, makes two updates.
+- The check catches accidents, and not forgery. Whoever can write the record can change its target or
+  slot, say that the image was written, leave out fuses or clear the part-burned byte. They can't skip
+  the healthy boot, and the fresh read still counts.
