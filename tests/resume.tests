@@ -38,6 +38,22 @@ test "a resumed update has the same spare slot and target" {
   expect found == (spare, target)
 }
 
+test "a resumed burn has the same spare slot and target" {
+  (running, spare) = each((Slot.a, Slot.b), (Slot.b, Slot.a))
+  target = each(0, 64, 128)
+  var update = Update.start(read(0), target, running)
+  update.record_written()
+  update.record_boot(BootReport { slot: spare, version: target, is_healthy: true })
+  burn = burn_of(update.plan_burn(read(0)))
+  stored = burn.save(serial)
+  burn.finish(at_version(target))
+
+  part = part_burned(resume(stored, 0))
+  found = (part.spare, part.target)
+  part.finish(at_version(target))
+  expect found == (spare, target)
+}
+
 test "an update whose mask was out is part-burned, and can be finished at once (case 5)" {
   stored = record_of_burn([])
   part_burned(resume(stored, 0x1f)).finish(read(0x1f))
