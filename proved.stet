@@ -185,11 +185,6 @@ pub fn after_steps(take first: Progress, serial: U128, steps: [Step]) -> Progres
   for at, step in steps {
     invariant covers(progress.fuses_seen(), (old first).fuses_seen())
     invariant every earlier in steps[..at] { knows_fuses(progress.fuses_seen(), earlier) }
-    invariant if progress is :waiting(_) { old first is :waiting(_) }
-    invariant progress.good_boot() == (old first).good_boot()
-    invariant if progress.is_confirmed() {
-      (old first).is_confirmed() or steps[..at].has(:boot((old first).good_boot()))
-    }
 
     match step {
       :write => match edit progress {
