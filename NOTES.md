@@ -1,7 +1,12 @@
 # Notes
 
 ## Open questions
-None. The owner has decided the earlier ones, and the answers are under "Decided by the owner".
+- **May a driver call pass over a fuse that's already burned?** On a damaged row, that could save calls:
+  with fuses 0, 2 and 5 burned and a target of 8, the one call (1, 7) would do. But rule 3 keeps burned
+  fuses out of a mask, and a burn can't be undone, so calls leave them out too. That row gets (1, 1),
+  (3, 2) and (6, 2). Intact rows get the same calls either way.
+
+The owner has decided the earlier ones, and the answers are under "Decided by the owner".
 
 ## Rules that must always hold
 1. A row reads as version n exactly when its lowest n fuses are burned and no others. Any other row
@@ -18,6 +23,9 @@ None. The owner has decided the earlier ones, and the answers are under "Decided
 9. Saving and resuming never forgets a fuse that a read showed burned.
 10. No record, even a forged one, gives a mask without a healthy boot reported after resuming.
 11. A part-burned update is never abandoned, however often it's saved and resumed.
+12. The driver calls burn exactly the mask's fuses, each once, so rules 3 to 6 hold for them too.
+13. No driver call is empty, or crosses from one word of 32 fuses into the next.
+14. If the row was intact, it's still intact after each driver call whose fuses all take.
 
 ## Decided by the owner
 - **An update outlives its tool,** as a record of 64 bytes. The record keeps the target, the spare slot,
@@ -55,3 +63,5 @@ None. The owner has decided the earlier ones, and the answers are under "Decided
   by then, even a mask of zero, or if the fresh read has a burned fuse that the record doesn't.
 - A fuse that only a refused plan read before saving doesn't make an update part-burned.
 - A part-burned update can be finished at any time, even if its image was never written.
+- Driver calls come lowest first, and are as few as rules 12 and 13 allow.
+- After a refused `replan` there are no driver calls, as there's no mask, until a plan succeeds.
