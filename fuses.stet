@@ -5,6 +5,7 @@ pub module
 must be proved
 must not panic
 
+import ./driver
 import ./record
 import ./row
 import ./update
@@ -27,6 +28,8 @@ pub type PartBurned = update.PartBurned
 pub type PartBurnedPlan = update.PartBurnedPlan
 pub type Pause<T: Any + Owned, E: Owned> = update.Pause<T, E>
 pub type Resumed = update.Resumed
+
+pub type DriverCall = driver.DriverCall
 
 pub type BadRecord = record.BadRecord
 pub type RecordDamage = record.RecordDamage

@@ -15,6 +15,7 @@ pub type PartBurned = update.PartBurned
 pub type PartBurnedPlan = update.PartBurnedPlan
 pub type Pause<T: Any + Owned, E: Owned> = update.Pause<T, E>
 pub type Resumed = update.Resumed
+pub type DriverCall = driver.DriverCall
 pub type BadRecord = record.BadRecord
 pub type RecordDamage = record.RecordDamage
 pub type Version = Int where 0 <= it <= fuse_count
@@ -65,6 +66,7 @@ pub fn Update.record_boot(edit self, report: BootReport)
 pub fn Update.why_unconfirmed(self) -> Refusal?
 pub fn Update.abandon(take self)
 pub fn Update.plan_burn(take self, row: Row) -> Plan
+pub fn Burn.driver_calls(self) -> List<DriverCall>
 pub fn Burn.replan(edit self, row: Row) fails Refusal
 pub fn Burn.finish(take self, read_back: Row?) fails Misburn
 pub type Resumed = nothing_saved | update(Update) | part_burned(PartBurned)
@@ -84,6 +86,8 @@ pub fn PartBurned.record_boot(edit self, report: BootReport)
 pub fn PartBurned.why_unconfirmed(self) -> Refusal?
 pub fn PartBurned.plan_burn(take self, row: Row) -> PartBurnedPlan
 pub fn PartBurned.finish(take self, read_back: Row?) fails Misburn
+pub data DriverCall { first_fuse: Position, count: Int } where 1 <= count <= word_size - first_fuse % word_size
+DriverCall is Shown
 pub type BadRecord =
   | damaged(RecordDamage)
   | unknown_format(u8)

@@ -103,6 +103,15 @@ expect_error not-listed "working out a mask without an update" '
 import board/fuses/row
 pub fn f(read: fuses.Row) -> u128.U128 { row.missing_fuses(read, 5) }'
 
+expect_error not-listed "working out driver calls without an update" '
+import board/fuses/driver
+pub fn f() -> List<fuses.DriverCall> { driver.calls_for(u128.max_value) }'
+
+for type in Update PartBurned; do
+  expect_error unknown-member "asking an unplanned $type for driver calls" "
+pub fn f(unplanned: fuses.$type) -> List<fuses.DriverCall> { unplanned.driver_calls() }"
+done
+
 expect_error private-field "making a burn" '
 pub fn f(row: fuses.Row) -> fuses.Burn {
   fuses.Burn { mask: u128.zero, target: 0, row, seen: row, spare: :b }

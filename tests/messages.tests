@@ -1,5 +1,5 @@
 // The words that a tool shows to its user.
-import fuses { BadRecord, Misburn, Refusal, WrongSize }
+import fuses { BadRecord, DriverCall, Misburn, Refusal, WrongSize }
 import u128
 import ./plain { row_of }
 
@@ -34,6 +34,9 @@ expect "{Misburn.stray_fuse(9)}"
   == "fuse 9 isn't part of the target, but an earlier read showed it burned"
 
 expect "{WrongSize { size: 15 }}" == "a fuse row has 16 bytes, but this one has 15"
+
+expect "{DriverCall { first_fuse: 3, count: 2 }}" == "burn 2 fuses from fuse 3"
+expect "{DriverCall { first_fuse: 31, count: 1 }}" == "burn 1 fuse from fuse 31"
 
 fn refusal_text(refusal: Refusal) -> Text { "{refusal}" }
 
