@@ -2,7 +2,7 @@
 part saving, part_burned
 
 import u128 { U128 }
-import ./driver { DriverCall, calls_for }
+import ./driver { DriverCall, are_calls_for, calls_for }
 import ./record { BadRecord, Record, has_good_check, holds, is_blank, is_first_fault, is_possible }
 import ./row {
   Position, Row, Version, covers, fuse_count, has_fuse, is_pattern, is_reachable, missing_fuses,
@@ -197,7 +197,11 @@ fn row_refusal(earlier: Row, row: Row, target: Version) -> Refusal? {
 }
 
 // Returns the calls to the fuse driver that burn the mask, in the order to make them.
-pub fn Burn.driver_calls(self) -> List<DriverCall> { calls_for(@mask) }
+pub fn Burn.driver_calls(self) -> List<DriverCall> {
+  claim are_calls_for(result, @mask)
+
+  calls_for(@mask)
+}
 
 // Plans again from a fresh read, after a burn that left some fuses unburned. The new mask has just
 // those, and is zero if there are none. A refusal also makes it zero, since the old mask may have
