@@ -1,5 +1,6 @@
-// Two update tools for a simulated board. To write one that runs on another machine, start from
-// `install`. For one that runs on the board, start from `write_and_pause` and `carry_on`.
+// Update tools for a simulated board. To write one that runs on another machine, start from
+// `install`, or from `install_by_calls` to use the fuse driver. For one that runs on the board,
+// start from `write_and_pause` and `carry_on`.
 import fuses { BootReport, Burn, Row, Slot, Update }
 import u128 { U128 }
 
@@ -37,6 +38,13 @@ fn Board.burn(edit self, mask: U128) {
   @weak_fuses = @weak_fuses.bit_and(mask.bit_not())
 }
 
+// The fuse driver, which takes no mask.
+fn Board.burn_fuses(edit self, first_fuse: Int, count: Int) {
+  require first_fuse >= 0 and 1 <= count <= 32 - first_fuse % 32
+
+  @burn(u128.max_value.shr(128 - count).shl(first_fuse))
+}
+
 // A real board has to replace the old record in one step, or a power cut could damage both.
 fn Board.store(edit self, record: [u8]) {
   if @is_storage_full { fail StorageFull {} }
@@ -45,14 +53,15 @@ fn Board.store(edit self, record: [u8]) {
 
 fn Board.erase_record(edit self) { @stored.clear() }
 
-fn install(edit board: Board, image: Image) {
+// Writes the image, boots it, and makes its slot the default if it's healthy.
+fn switch_and_plan(edit board: Board, image: Image) -> Burn {
   var update = Update.start(board.read_fuses(), image.version, board.running)
   board.write_spare(image)
   update.record_written()
   update.record_boot(board.try_spare())
 
   new_slot = update.spare
-  var burn = match update.plan_burn(board.read_fuses()) {
+  burn = match update.plan_burn(board.read_fuses()) {
     :ready(planned) => planned
     :refused(refused, reason) => {
       refused.abandon()
@@ -62,10 +71,31 @@ fn install(edit board: Board, image: Image) {
 
   // Switch slots first, since the boot loader may reject the old image once a fuse is burned.
   board.running = new_slot
+  burn
+}
+
+fn install(edit board: Board, image: Image) {
+  var burn = switch_and_plan(edit board, image)
   for _ in 0..3 {
     if burn.mask == u128.zero { break }
     Console.print("  burning 0x{burn.mask.hex(1)}")
     board.burn(burn.mask)
+    burn.replan(board.read_fuses()) catch _ { break }  // `finish` reports a row that went wrong.
+  }
+
+  burn.finish(board.read_fuses())
+}
+
+fn install_by_calls(edit board: Board, image: Image) {
+  var burn = switch_and_plan(edit board, image)
+  for _ in 0..3 {
+    calls = burn.driver_calls()
+    if calls.is_empty() { break }
+    for call in calls {
+      Console.print("  {call}")
+      board.burn_fuses(call.first_fuse, call.count)
+    }
+
     burn.replan(board.read_fuses()) catch _ { break }  // `finish` reports a row that went wrong.
   }
 
@@ -171,6 +201,12 @@ fn show_install(title: Str, edit board: Board, image: Image) {
   Console.print("  now {describe(board.row)}, running slot {board.running.name}")
 }
 
+fn show_calls(title: Str, take board: Board, image: Image) {
+  Console.print("{title}, from {describe(board.row)}")
+  install_by_calls(edit board, image) catch e { Console.print("  failed: {e}") }
+  Console.print("  now {describe(board.row)}, running slot {board.running.name}")
+}
+
 // Updates the board to version 5, and boots the new slot twice.
 fn show_on_board(title: Str, take board: Board) {
   Console.print("{title}, from {describe(board.row)}")
@@ -205,4 +241,7 @@ fn main() {
     weak_fuses: U128 { low: 1 << 3 },
     loses_power_in_burn: true,
   })
+
+  version_30 = Row { bits: U128 { low: (1 << 30) - 1 } }
+  show_calls("An update across words", Board { row: version_30 }, Image { version: 70 })
 }

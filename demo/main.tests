@@ -36,12 +36,30 @@ test "the demo burns for the good images, and for no others" {
     "  booted slot b: resumed the part-burned update of slot b to version 5",
     "  burning 0x8",
     "  now version 5, running slot b",
+    "An update across words, from version 30",
+    "  burn 2 fuses from fuse 30",
+    "  burn 32 fuses from fuse 32",
+    "  burn 6 fuses from fuse 64",
+    "  now version 70, running slot b",
   ]
 }
 
 const version_3 = Row { bits: U128 { low: 0b111 } }
 const good_boot = BootReport { slot: :b, version: 5, is_healthy: true }
 const bad_boot = BootReport { ..good_boot, is_healthy: false }
+
+test "the tool that uses the driver burns just the weak fuses again" {
+  var board = Board { row: version_3, weak_fuses: U128 { low: (1 << 28) | (1 << 30) } }
+  var stdout = FakeStdout.new()
+  with Console = edit stdout { install_by_calls(edit board, Image { version: 33 }) }
+  expect stdout.out.utf8_lossy().lines() == [
+    "  burn 29 fuses from fuse 3",
+    "  burn 1 fuse from fuse 32",
+    "  burn 1 fuse from fuse 28",
+    "  burn 1 fuse from fuse 30",
+  ]
+  expect board.row.decode() == :intact(33)
+}
 
 fn paused_board() -> Board {
   var board = Board { row: version_3 }
