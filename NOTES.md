@@ -63,5 +63,3 @@ The owner has decided the earlier ones, and the answers are under "Decided by th
   by then, even a mask of zero, or if the fresh read has a burned fuse that the record doesn't.
 - A fuse that only a refused plan read before saving doesn't make an update part-burned.
 - A part-burned update can be finished at any time, even if its image was never written.
-- Driver calls come lowest first, and are as few as rules 12 and 13 allow.
-- After a refused `replan` there are no driver calls, as there's no mask, until a plan succeeds.

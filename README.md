@@ -1,8 +1,9 @@
 # fuses
 A package for update tools whose board keeps its firmware's security version in a row of 128 one-time
 fuses. Version n means that the lowest n fuses are burned. The package decodes a row, follows an
-update, and hands back the burn mask once the new slot has booted and reported healthy. An update can be
-saved, and resumed after a reboot or a power cut. Your tool does all the talking to the board.
+update, and hands back the burn, as a mask or as calls to the fuse driver, once the new slot has booted and
+reported healthy. An update can be saved, and resumed after a reboot or a power cut. Your tool does all the
+talking to the board.
 
 Add it with `stet add DIR board/fuses`, where DIR is this folder.
 
@@ -45,6 +46,7 @@ fn main() {
 
 That tool never saves. demo/main.stet has a whole one like it for a simulated board, with a rollback, a
 weak fuse and a repair, and another that runs on the board, through a reboot and a power cut in mid-burn.
+A third uses the fuse driver, for an update that crosses words.
 `stet build demo/main.stet -o tmp/demo` builds it.
 
 | Call | What it does |
@@ -59,7 +61,35 @@ weak fuse and a repair, and another that runs on the board, through a reboot and
 | `update.plan_burn(row)` | Returns `:ready(burn)`, or `:refused(update, reason)` to try again or abandon. |
 | `update.abandon()` | Ends the update with no mask. |
 | `burn.mask`, `burn.replan(row)` | Give the fuses to burn, and narrow them to those that didn't take. If `replan` fails, there's no plan, and the mask is zero until one succeeds. |
+| `burn.driver_calls()` | Returns the mask as a list of calls to the fuse driver. Asking changes nothing. |
 | `burn.finish(read_back)` | Ends the update as burned. It fails unless the row read back as the target, and no earlier read showed a fuse past it. Pass none if it couldn't be read. |
+
+## Calls to the fuse driver
+The board's driver burns `count` neighboring fuses, from `first_fuse` upward, and each `DriverCall` has
+those two numbers. The row is four words of 32 fuses: 0 to 31, 32 to 63, 64 to 95 and 96 to 127. A call
+stays in one word, so its count is from 1 to 32. In place of burning the mask, make the calls in order:
+
+```stet
+for call in burn.driver_calls() {
+  Console.print("{call}")  // burn 2 fuses from fuse 3
+  board.burn_fuses(call.first_fuse, call.count)
+}
+```
+
+They burn just the mask's fuses, lowest first, in as few calls as can do that.
+
+| The row as it last read | Target | The calls, as (first fuse, count) |
+|-|-|-|
+| Version 3 | 5 | (3, 2) |
+| Version 30 | 70 | (30, 2), (32, 32), (64, 6) |
+| Version 5 | 5 | None |
+| Damaged, with fuses 0, 2 and 5 burned | 8 | (1, 1), (3, 2), (6, 2) |
+
+- An intact row is still intact after each call whose fuses all take, so a power cut between two calls
+  doesn't damage it. Save before the first call, as you would before burning a mask.
+- No call passes over a fuse that's already burned, so a damaged row may need several in one word.
+- After a `replan`, ask again, for the calls that are left. If it was refused, there are none, so an empty
+  list doesn't mean that the burn worked. `finish` tells you that.
 
 ## Saving and resuming
 An unfinished update is an `Update`, a `Burn` or a `PartBurned`, and each has `save` and `pause`. The
@@ -153,6 +183,12 @@ These hold for every row, target, serial number and stored record.
 - There's a mask only if the image was recorded as written, and the latest boot since then was of the
   spare slot, at the target version, and healthy. Such an update does get its mask from any row that can
   reach the target and has every fuse that the earlier rows had.
+- The driver calls burn exactly the mask's fuses, each once, lowest first. So none burns a fuse that a read
+  showed burned, or one past the target, and they leave the target's pattern whenever the mask would.
+- No driver call is empty or crosses into the next word, and no shorter list of such calls burns exactly
+  the same fuses.
+- If the row last read as intact, it's still intact after each driver call, so long as they're made in
+  order and all their fuses take.
 - `finish` succeeds exactly when the row that it's given is the target's pattern, and no earlier row of
   that update had a fuse outside that pattern.
 - A raw row is accepted exactly when it has 16 bytes, and converts back to the same bytes.
@@ -173,25 +209,27 @@ These hold for every row, target, serial number and stored record.
 ## What the compiler checks
 It rejects a program that drops an update without burning, abandoning or pausing it, abandons one that's
 part-burned or whose mask is out, makes or alters an `Update`, a `Burn` or a `PartBurned` other than by
-the calls above, or calls the function that works out masks. That comes from the package's types and from
-what it keeps private, so no claim covers it, and two scripts test it. test/misuse.sh tries each misuse in
-a project of its own. test/routes.sh fails on any change to the public calls, types and fields, so that
-someone has to look at it.
+the calls above, or calls the functions that work out masks and driver calls. That comes from the package's
+types and from what it keeps private, so no claim covers it, and two scripts test it. test/misuse.sh tries
+each misuse in a project of its own. test/routes.sh fails on any change to the public calls, types and
+fields, so that someone has to look at it.
 
 ## What's only tested
-- The words of each message.
+- The words of each message, and how a driver call is shown.
 - That the check is the same CRC-32 as zlib's, and as the one described above.
 - The demo.
 
-tests/ also compares rows, masks and whole updates, restarts included, with plain models.
+tests/ also compares rows, masks, driver calls and whole updates, restarts included, with plain models.
 
 ## Where the proofs stop
 - The package has to trust the rows and the boot reports that you give it. It can't know of a fuse that
   no read has shown, or of a read that went to another update.
 - It only knows of the writes that you record, so a confirmation outlasts any other change to the spare
   slot. Run one update at a time on each board, and abandon one whose write fails partway.
-- It can't see what your tool burns. A mask is just a number, so a copy from before a `replan` is out of
-  date. Read `burn.mask` again each time.
+- It can't see what your tool burns. A mask and a driver call are just numbers, so a copy from before a
+  `replan` is out of date. Read `burn.mask` or `burn.driver_calls()` again each time.
+- A power cut during a driver call, or a fuse that doesn't take, can leave a gap. Planning again from a
+  fresh read gives the calls that fill it.
 - It can't see what you store. The proofs are about resuming from the latest save, so a read after that
   is lost in a power cut or a panic, as is a whole update that was never saved. `pause` believes your
   function when it returns. Resuming a record twice, or while its update is live, makes two updates.
