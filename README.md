@@ -171,40 +171,54 @@ neither a written image nor a burned fuse. It may have fuses past its target, si
 them. A later format has to keep the size, byte 0 and the check, so that this one can tell it from damage.
 
 ## What's proved
-These hold for every row, target, serial number and stored record.
+These hold for every row, target and serial number. An update's *reads* are all the rows given to its
+`start`, `plan_burn`, `replan` and `resume`, even those that were refused.
+
+The rules about an update carry across a restart only if it resumes from a record of its latest state, as
+`pause` stores. From an older or a forged record, it knows just what that record and the fresh read show.
+
+**Rows**
+- A raw row is accepted exactly when it has 16 bytes, and converts back to the same bytes.
 - A row reads as version n exactly when its lowest n fuses are burned and no others. Any other row
   reads as damaged, with its lowest gap.
 - The versions that a row is said to reach are exactly those that some burn gives.
-- `burn.mask` has no fuse that was burned in any row given to that update's `start`, `plan_burn`,
-  `replan` or `resume`, even a row that was refused.
-- Burning it on the latest of those rows leaves exactly the target's pattern. If that row was refused,
-  the mask is zero instead.
+
+**Masks**
+- `plan_burn` gives a mask only to a confirmed update: the image was recorded as written, and the latest
+  boot since then was of the spare slot, at the target version, and healthy. `replan` doesn't ask again.
+- A confirmed update always gets its mask, if the row can reach the target and has every fuse that the
+  earlier reads showed burned.
+- A mask has no fuse that any of the reads showed burned.
+- Burning the mask on the latest read leaves exactly the target version. If that read was refused, the
+  mask is zero instead.
 - No plan lowers the version, or goes above 128.
-- There's a mask only if the image was recorded as written, and the latest boot since then was of the
-  spare slot, at the target version, and healthy. Such an update does get its mask from any row that can
-  reach the target and has every fuse that the earlier rows had.
-- The driver calls burn exactly the mask's fuses, each once, lowest first. So none burns a fuse that a read
-  showed burned, or one past the target, and they leave the target's pattern whenever the mask would.
-- No driver call is empty or crosses into the next word, and no shorter list of such calls burns exactly
-  the same fuses.
-- If the row last read as intact, it's still intact after each driver call, so long as they're made in
-  order and all their fuses take.
-- `finish` succeeds exactly when the row that it's given is the target's pattern, and no earlier row of
-  that update had a fuse outside that pattern.
-- A raw row is accepted exactly when it has 16 bytes, and converts back to the same bytes.
+- `finish` succeeds exactly when the row that it's given reads as the target, and no earlier read showed a
+  fuse past it. For a part-burned update, that doesn't mean that the image was written or is healthy.
+
+**Driver calls**
+- They burn exactly the mask's fuses, each once, lowest first, so the rules for masks hold for them too.
+- No call is empty or crosses into the next word, and no shorter list of such calls burns exactly the
+  same fuses.
+- If the latest read was intact, the row is still intact after each call, so long as the calls are made
+  in order and every fuse so far has taken.
+
+**Saving and resuming**
 - A record has the layout above. With any one byte changed, it's damaged.
-- An update's own record always resumes on its board, whatever the row reads as, with the same target,
-  spare slot and knowledge of the write. It's part-burned exactly when described above.
-- Through any writes, boots, plans, pauses and resumes, an update forgets no fuse that a read showed
-  burned, and one that's part-burned or has had a mask never becomes one that can be abandoned.
-- No stored bytes, even forged ones, give a mask without a healthy boot of the spare slot, at the target,
-  reported after resuming.
-- Stored bytes are nothing saved exactly when they're empty, all 0x00 or all 0xFF.
+- Stored bytes resume as `:nothing_saved` exactly when they're empty, all 0x00 or all 0xFF.
+- An update's own record always resumes on its board, whatever the row reads as. It keeps its target, its
+  spare slot, whether the image was written, and every fuse that a read showed burned.
+- It resumes as part-burned exactly when it already was, its mask had been handed out, or the fresh read
+  has a burned fuse that the record doesn't. No later write, boot, plan, pause or resume makes it one that
+  can be abandoned.
+- No record, even a forged one, gives a mask until a healthy boot is reported after resuming. That boot
+  has to be of the slot and the target that the record names.
 - `pause` stores the bytes that `save` gives, and lets go only if that succeeded. Otherwise it gives back
   the same update. That's proved for one sample storing function, which may succeed or fail.
+
+**Every call**
 - Each refusal or failure gives a reason that's true, with the right numbers. If several apply, it gives
   the first in the order that NOTES.md lists.
-- No call panics.
+- No call panics, unless the function that you pass to `pause` does.
 
 ## What the compiler checks
 It rejects a program that drops an update without burning, abandoning or pausing it, abandons one that's
@@ -230,9 +244,11 @@ tests/ also compares rows, masks, driver calls and whole updates, restarts inclu
   `replan` is out of date. Read `burn.mask` or `burn.driver_calls()` again each time.
 - A power cut during a driver call, or a fuse that doesn't take, can leave a gap. Planning again from a
   fresh read gives the calls that fill it.
-- It can't see what you store. The proofs are about resuming from the latest save, so a read after that
-  is lost in a power cut or a panic, as is a whole update that was never saved. `pause` believes your
-  function when it returns. Resuming a record twice, or while its update is live, makes two updates.
+- It can't see what you store. A power cut or a panic loses all that happened since your last save. The
+  update forgets those reads, and if its mask wasn't saved, it may come back as one that can be abandoned.
+  An update that was never saved is lost altogether. `pause` believes your function when it returns.
+  Resuming a record twice, or while its update is live, makes two updates.
 - The check catches accidents, and not forgery. Whoever can write the record can change its target or
-  slot, say that the image was written, leave out fuses or clear the part-burned byte. They can't skip
-  the healthy boot, and the fresh read still counts.
+  slot, say that the image was written, leave out fuses or clear the part-burned byte. It still takes a
+  healthy boot to get a mask, but if the record names the running slot and its version, an ordinary boot
+  of the old image will do. The fresh read still counts.
