@@ -49,3 +49,41 @@ likeliest come first. Unless it says otherwise, the update is from row 0x07 to v
 7. **Can anyone untrusted write the record?** A forged one that names the running slot and its image's
    version (slot a, version 4) gets the mask 0x08 from an ordinary boot, with no new image at all. That
    would lock out an older image in the other slot.
+
+## 2027-01-07, a second review, of commit b9cc25e
+**No bug found.** This one looked where the review above didn't, and its seven questions are still open.
+
+### What was tried
+- An on-board tool written from README.md's advice, with its row and its record in real files, took 540
+  updates from intact and damaged rows, and was killed at random nearly 800 times. Each update reached its
+  target, no fuse was burned twice, and each kill in mid-burn resumed as part-burned. It ran as a plain,
+  a development, a release and a JavaScript build. A `pause` whose file couldn't be written gave the update back.
+- A record torn at each byte, against the one before it or against blank storage, or written over it
+  without erasing. Each was damaged, unless it came out as one of the two records or wholly blank.
+  256 MiB of blank storage resumed in 0.3 seconds.
+- Every 64-byte mix of 0x00 and 0xFF with up to four runs. Just one passes the check (question 11).
+- Some 35 more ways to lose or alter an update: tasks, ports, cleanups, failures that hold one, temporaries,
+  partial matches, and an argument or a guard that fails. The compiler refused each, except for a panic in an
+  isolated task. README.md warns that a panic loses an update.
+- test/routes.sh failed, as it should, on each of five changes to what's public. `stet release --scripts`
+  passes. The demo prints the same in JavaScript, and builds for 64-bit ARM, where it wasn't run.
+
+### For the owner to decide
+These go on from the list above, with the same update. Each was seen, and the likeliest come first.
+
+8. **Should a part-burned update warn that its "spare" slot may be the running one?** After the demo's power
+   cut, the board runs slot b with row 0x17, and `part.spare` is still b. README.md says that
+   `part.record_written()` works as an `Update`'s does, and its example writes the image to `spare`. A tool that
+   did so here would overwrite the running image, when the old one may already be locked out.
+9. **Should one boot with a bad read end a half-burned update?** This is question 2 with a healthy image and
+   room to store. The row is 0x17, but reads as 0x16 for one boot. `carry_on` is refused as `fuse_cleared`,
+   reports a failure and erases the record. The next boot reads 0x17 again, says "no update is saved", and
+   leaves the row damaged.
+10. **Should the demo show what to do when `resume` fails?** README.md says to report a damaged record, erase
+    it and start again. `carry_on`, which users are told to start from, never erases it, so each boot fails with
+    "the record is damaged: its check fails". A tool that also follows "only start an update if nothing is
+    saved" would never update again.
+11. **Is every mix of 0x00 and 0xFF damaged, as NOTES.md says?** Four bytes of 0xFF, 56 of 0x00 and four of 0xFF
+    have a correct CRC-32, and resume as "the record has the unknown format 255". README.md tells a tool to keep
+    such a record. That answer follows the order of failures that you asked for, so it isn't counted as a bug, but
+    the sentence in NOTES.md says too much. Storage is unlikely to end up like this.
