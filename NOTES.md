@@ -1,12 +1,7 @@
 # Notes
 
 ## Open questions
-- **May a driver call pass over a fuse that's already burned?** On a damaged row, that could save calls:
-  with fuses 0, 2 and 5 burned and a target of 8, the one call (1, 7) would do. But rule 3 keeps burned
-  fuses out of a mask, and a burn can't be undone, so calls leave them out too. That row gets (1, 1),
-  (3, 2) and (6, 2). Intact rows get the same calls either way.
-
-The owner has decided the earlier ones, and the answers are under "Decided by the owner".
+None. The owner has decided the earlier ones, and the answers are under "Decided by the owner".
 
 ## Rules that must always hold
 1. A row reads as version n exactly when its lowest n fuses are burned and no others. Any other row
@@ -41,6 +36,10 @@ The owner has decided the earlier ones, and the answers are under "Decided by th
 - **The tool keeps to one update at a time,** since updates don't know about each other. If a second one
   overwrites the spare slot with a lower version, the first still gives its mask, and burning that locks
   out both images.
+- **A driver call never passes over a fuse that's already burned,** even where that would save calls.
+- **Blank storage means that nothing is saved,** even if a record was there before.
+- **A burn takes no boot reports.** Only pausing and resuming asks for a new one.
+- **An old or forged record is believed,** within the limits that README.md gives.
 
 ## Other rules
 - Fuses are numbered from 0, so the lowest gap is from 0 to 126.
@@ -56,7 +55,8 @@ The owner has decided the earlier ones, and the answers are under "Decided by th
   `stray_fuse`. That last one names the highest fuse that any read showed burned.
 - Resuming gives the first that applies of nothing saved, a wrong length, a failed check, an unknown
   format, impossible contents, another board's record, and the update. The row never stops it.
-- Bytes that are all 0x00 or all 0xFF are nothing saved at any length. A mix of the two is damaged.
+- Bytes that are all 0x00 or all 0xFF are nothing saved at any length. A mix of the two is read as
+  a record, and is damaged unless it happens to pass the check.
 - A record is impossible if no update could have saved it. One with a fuse past its target is possible,
   since a refused read may have shown that fuse.
 - A resumed update is part-burned if it already was when it was saved, if its mask had been handed out
