@@ -1,6 +1,6 @@
 // Update tools for a simulated board. To write one that runs on another machine, start from
 // `install`, or from `install_by_calls` to use the fuse driver. For one that runs on the board,
-// start from `write_and_pause` and `carry_on`.
+// start from `write_and_pause`, `carry_on` and `give_up`.
 import fuses { BootReport, Burn, Row, Slot, Update }
 import u128 { U128 }
 
@@ -179,6 +179,34 @@ fn burn_and_finish(edit board: Board, take burn: Burn, new_slot: Slot) {
   }
 
   board.erase_record()
+}
+
+// Only runs when a person asks for it. It always erases what's stored, and then fails if it
+// finished a burn that had gone wrong.
+fn give_up(edit board: Board) {
+  resumed = Update.resume(board.stored, board.serial, board.read_fuses()) catch e {
+    board.erase_record()
+    return Console.print("  erased what couldn't be resumed: {e}")
+  }
+
+  outcome = match take resumed {
+    :nothing_saved => "no update is saved"
+    :update(update) => {
+      update.abandon()
+      "abandoned the update"
+    }
+    :part_burned(part) => {
+      part.finish(board.read_fuses()) catch e {
+        board.erase_record()
+        fail e
+      }
+
+      "finished the update, whose fuses had all taken"
+    }
+  }
+
+  board.erase_record()
+  Console.print("  {outcome}")
 }
 
 // This is the simulation's, and not for a real tool. It loses the update and stores nothing.

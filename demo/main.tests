@@ -1,4 +1,5 @@
 import system { FakeLog, FakeStdout }
+import /tests/plain { with_check }
 
 test "the demo burns for the good images, and for no others" {
   var stdout = FakeStdout.new()
@@ -99,4 +100,50 @@ test "after a power cut and a bad boot, it finishes with no mask" with Console =
   }
 
   expect board.row == after_cut and board.stored.is_empty()
+}
+
+fn row_of(bits: u64) -> Row { Row { bits: U128 { low: bits } } }
+
+// The burn from version 3 to version 5 stopped with the row at `bits`.
+fn after_power_cut(bits: u64 = 0x17) -> Board {
+  var board = paused_board()
+  board.loses_power_in_burn = true
+  board.weak_fuses = U128 { low: 0x1f & ~bits }
+  carry_on(edit board, good_boot)
+  board.loses_power_in_burn = false
+  expect board.row == row_of(bits)
+  board
+}
+
+// Gives the record a new byte, and a check that's right for it.
+fn Board.forge_byte(edit self, at: Int, byte: u8) {
+  @stored[at] = byte
+  @stored = with_check(@stored[..60])
+}
+
+fn printed_by_giving_up(take board: Board) -> Text {
+  row = board.row
+  var stdout = FakeStdout.new()
+  with Console = edit stdout { give_up(edit board) }
+  expect board.row == row and board.stored.is_empty()
+  stdout.out.utf8_lossy().trim()
+}
+
+test "giving up erases whatever is stored, and says how that went" with Console = FakeStdout.new() {
+  expect printed_by_giving_up(Board { row: version_3 }) == "no update is saved"
+  expect printed_by_giving_up(paused_board()) == "abandoned the update"
+  expect printed_by_giving_up(after_power_cut(0x1f))
+    == "finished the update, whose fuses had all taken"
+
+  var newer = after_power_cut()
+  newer.forge_byte(0, 2)
+  expect printed_by_giving_up(newer)
+    == "erased what couldn't be resumed: the record has the unknown format 2"
+}
+
+test "giving up a half-burned update fails with the row that it leaves"
+    with Console = FakeStdout.new() {
+  var board = after_power_cut()
+  expect give_up(edit board) fails :wrong_row(row_of(0x17))
+  expect board.row == row_of(0x17) and board.stored.is_empty()
 }
