@@ -6,11 +6,12 @@ import u128 { U128 }
 
 data Image { version: Int, is_healthy: Bool = true }
 
-// A weak fuse only takes the second time that it's burned.
 type Board {
   row: Row,
   running: Slot = :a,
-  weak_fuses: U128 = u128.zero,
+  weak_fuses: U128 = u128.zero,     // These only take the second time that they're burned.
+  dead_fuses: U128 = u128.zero,     // These never take.
+  misread_fuses: U128 = u128.zero,  // These read as unburned, even if they're burned.
   spare_image: Image? = none,
   serial: U128 = U128 { low: 7 },
   stored: List<u8> = [],  // This survives a reboot or a power cut.
@@ -24,7 +25,7 @@ StorageFull is Shown {
   fn text(self) -> Text { "there's no room to store the record" }
 }
 
-fn Board.read_fuses(self) -> Row { @row }
+fn Board.read_fuses(self) -> Row { Row { bits: @row.bits.bit_and(@misread_fuses.bit_not()) } }
 
 fn Board.write_spare(edit self, image: Image) { @spare_image = image }
 
@@ -34,7 +35,7 @@ fn Board.try_spare(self) -> BootReport {
 }
 
 fn Board.burn(edit self, mask: U128) {
-  @row = @row.after_burning(mask.bit_and(@weak_fuses.bit_not()))
+  @row = @row.after_burning(mask.bit_and(@weak_fuses.bit_or(@dead_fuses).bit_not()))
   @weak_fuses = @weak_fuses.bit_and(mask.bit_not())
 }
 

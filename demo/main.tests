@@ -1,5 +1,6 @@
 import system { FakeLog, FakeStdout }
 import /tests/plain { with_check }
+import /tests/tool { burning, end }
 
 test "the demo burns for the good images, and for no others" {
   var stdout = FakeStdout.new()
@@ -48,6 +49,7 @@ test "the demo burns for the good images, and for no others" {
 const version_3 = Row { bits: U128 { low: 0b111 } }
 const good_boot = BootReport { slot: :b, version: 5, is_healthy: true }
 const bad_boot = BootReport { ..good_boot, is_healthy: false }
+const old_boot = BootReport { slot: :a, version: 3, is_healthy: true }
 
 test "the tool that uses the driver burns just the weak fuses again" {
   var board = Board { row: version_3, weak_fuses: U128 { low: (1 << 28) | (1 << 30) } }
@@ -77,8 +79,12 @@ test "the tool on the board burns nothing that it can't save first"
     with Console = FakeStdout.new() {
   var board = paused_board()
   board.is_storage_full = true
-  expect carry_on(edit board, good_boot) fails :wrong_row(version_3)
-  expect board.row == version_3 and board.stored.is_empty()
+  record = board.stored
+  expect failure_of_boot(edit board, good_boot) == "there's no room to store the record"
+  expect board.row == version_3 and board.stored == record
+
+  board.is_storage_full = false
+  expect burns_of_good_boot(board) == ["0x18"]
 }
 
 test "after a bad boot, it abandons the update and erases it" with Console = FakeStdout.new() {
@@ -87,19 +93,11 @@ test "after a bad boot, it abandons the update and erases it" with Console = Fak
   expect board.row == version_3 and board.running == :a and board.stored.is_empty()
 }
 
-test "after a power cut and a bad boot, it finishes with no mask" with Console = FakeStdout.new() {
-  var board = paused_board()
-  board.loses_power_in_burn = true
-  board.weak_fuses = each(u128.zero, U128 { low: 1 << 3 })
-  carry_on(edit board, good_boot)
-  after_cut = board.row
-  if after_cut.decode() is :intact(5) {
-    carry_on(edit board, bad_boot)
-  } else {
-    expect carry_on(edit board, bad_boot) fails :wrong_row(after_cut)
-  }
-
-  expect board.row == after_cut and board.stored.is_empty()
+test "if every fuse took before the power cut, a bad boot finishes with no mask"
+    with Console = FakeStdout.new() {
+  var board = after_power_cut(0x1f)
+  carry_on(edit board, bad_boot)
+  expect board.row == row_of(0x1f) and board.stored.is_empty()
 }
 
 fn row_of(bits: u64) -> Row { Row { bits: U128 { low: bits } } }
@@ -146,4 +144,102 @@ test "giving up a half-burned update fails with the row that it leaves"
   var board = after_power_cut()
   expect give_up(edit board) fails :wrong_row(row_of(0x17))
   expect board.row == row_of(0x17) and board.stored.is_empty()
+}
+
+type Saved = nothing | ordinary(Int) | part_burned(Int) | unreadable(fuses.BadRecord)
+
+// What the record would resume as, with its target.
+fn Board.saved(self) -> Saved {
+  resumed = Update.resume(@stored, @serial, @read_fuses()) catch e { return :unreadable(e) }
+  saved: Saved = match resumed {
+    :nothing_saved => :nothing
+    :update(update) => :ordinary(update.target)
+    :part_burned(part) => :part_burned(part.target)
+  }
+
+  end(resumed)
+  saved
+}
+
+fn failure_of_boot(edit board: Board, report: BootReport) -> Text? {
+  carry_on(edit board, report) catch e { return "{e}" }
+  none
+}
+
+// Returns the masks that a good boot burns. It has to reach version 5 and erase the record.
+fn burns_of_good_boot(take board: Board) -> List<Text> {
+  var stdout = FakeStdout.new()
+  with Console = edit stdout { carry_on(edit board, good_boot) }
+  expect board.row.decode() == :intact(5) and board.stored.is_empty()
+  stdout.out.utf8_lossy().lines().filter_map(line => line.strip_prefix("  burning "))
+}
+
+test "a half-burned update outlasts a bad boot, full storage and a bad read"
+    with Console = FakeStdout.new() {
+  var board = after_power_cut()
+  expect carry_on(edit board, bad_boot) fails :unhealthy
+  expect board.row == row_of(0x17) and board.saved() == :part_burned(5)
+
+  board.is_storage_full = true
+  expect failure_of_boot(edit board, good_boot) == "there's no room to store the record"
+  expect board.row == row_of(0x17) and board.saved() == :part_burned(5)
+
+  board.is_storage_full = false
+  board.misread_fuses = U128 { low: 0x01 }
+  expect carry_on(edit board, good_boot) fails :fuse_cleared
+  expect board.row == row_of(0x17) and board.saved() == :part_burned(5)
+
+  board.misread_fuses = u128.zero
+  expect burns_of_good_boot(board) == ["0x8"]
+}
+
+test "a row that can't reach the target ends the update" with Console = FakeStdout.new() {
+  var board = after_power_cut()
+  board.row = row_of(0x217)
+  board.is_storage_full = each(false, true)
+  expect carry_on(edit board, each(good_boot, bad_boot, old_boot)) fails :wrong_row(row_of(0x217))
+  expect board.row == row_of(0x217) and board.stored.is_empty()
+}
+
+test "a fuse that never takes leaves the update saved" with Console = FakeStdout.new() {
+  var board = after_power_cut()
+  board.dead_fuses = U128 { low: 1 << 3 }
+  expect carry_on(edit board, good_boot) fails :wrong_row(row_of(0x17))
+  expect board.saved() == :part_burned(5)
+}
+
+test "a bad read in mid-burn leaves the update saved" with Console = FakeStdout.new() {
+  var board = paused_board()
+  board.misread_fuses = U128 { low: 0x01 }
+  var failure = ""
+  burn_and_finish(edit board, burning(), :b) catch e { failure = "{e}" }
+  expect failure == "a fuse that was burned now reads as unburned"
+  expect board.saved() == :part_burned(5)
+
+  board.misread_fuses = u128.zero
+  expect burns_of_good_boot(board).is_empty()
+}
+
+test "a fuse past the target in mid-burn ends the update" with Console = FakeStdout.new() {
+  var board = paused_board()
+  board.row = row_of(0x207)
+  expect burn_and_finish(edit board, burning(), :b) fails :wrong_row(row_of(0x21f))
+  expect board.stored.is_empty()
+}
+
+test "no tool starts an update over a half-burned one" with Console = FakeStdout.new() {
+  before = after_power_cut()
+  var board = copy before
+  expect start_with(each(Tool.all), edit board, Image { version: 6 }) fails _
+  expect board == before
+}
+
+type Tool = on_board | by_mask | by_calls
+
+fn start_with(tool: Tool, edit board: Board, image: Image) {
+  match tool {
+    :on_board => write_and_pause(edit board, image)
+    :by_mask => install(edit board, image)
+    :by_calls => install_by_calls(edit board, image)
+  }
 }
