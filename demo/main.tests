@@ -243,3 +243,124 @@ fn start_with(tool: Tool, edit board: Board, image: Image) {
     :by_calls => install_by_calls(edit board, image)
   }
 }
+
+// The tests below take a board through any events, and check a rule at each one.
+
+// Few fuses and versions, so that events often meet.
+type Fuse = Int where 0 <= it <= 7
+type Target = Int where 4 <= it <= 8
+
+type Boot = good | unhealthy | old_slot | wrong_image
+type Trouble = full_storage | power_cut | weak(Fuse) | dead(Fuse) | misread(Fuse) | stray(Fuse)
+type Action = boot(Boot) | start(Tool, Target) | give_up
+
+// The troubles last for that one action, except that a stray fuse stays burned.
+data Event { action: Action, troubles: List<Trouble> } where troubles.size <= 2
+
+fn Board.suffer(edit self, troubles: [Trouble]) {
+  self = Board {
+    ..self,
+    weak_fuses: u128.zero,
+    dead_fuses: u128.zero,
+    misread_fuses: u128.zero,
+    is_storage_full: false,
+    loses_power_in_burn: false,
+  }
+
+  for trouble in troubles {
+    match trouble {
+      :full_storage => @is_storage_full = true
+      :power_cut => @loses_power_in_burn = true
+      :weak(fuse) => @weak_fuses.low |= 1 << fuse
+      :dead(fuse) => @dead_fuses.low |= 1 << fuse
+      :misread(fuse) => @misread_fuses.low |= 1 << fuse
+      :stray(fuse) => @row.bits.low |= 1 << fuse
+    }
+  }
+}
+
+// A boot is good or bad for the slot and the target that the record names.
+fn Board.report_of(self, boot: Boot) -> BootReport {
+  slot: Slot = if @stored.get(1) == 'a' { :a } else { :b }
+  good = BootReport { slot, version: @stored.get(2) else 5, is_healthy: true }
+  match boot {
+    :good => good
+    :unhealthy => BootReport { ..good, is_healthy: false }
+    :old_slot => BootReport { ..good, slot: slot.other(), version: 3 }
+    :wrong_image => BootReport { ..good, version: 9 }
+  }
+}
+
+// Returns the tool's failure, if it had one.
+fn run(edit board: Board, action: Action) -> Text? {
+  {
+    match action {
+      :boot(boot) => carry_on(edit board, board.report_of(boot))
+      :start(tool, version) => start_with(tool, edit board, Image { version })
+      :give_up => give_up(edit board)
+    }
+  } catch e {
+    return "{e}"
+  }
+
+  none
+}
+
+fn any_first_board() -> Board {
+  each(paused_board(), after_power_cut(), after_power_cut(0x1f))
+}
+
+test "only a person gives up a burn that can still reach its target" (events: List<Event>)
+    with Console = FakeStdout.new() {
+  var board = any_first_board()
+  for event in events {
+    board.suffer(event.troubles)
+    before = board
+    failure = run(edit board, event.action)
+    if event.action is not :boot(_) { continue }
+    if board.is_storage_full { expect board.row == before.row }
+
+    target = match before.saved() {
+      :part_burned(version) => version
+      :ordinary(version) if board.row != before.row => version
+      else => continue
+    }
+
+    is_cut = board.loses_power_in_burn and failure is none and not board.stored.is_empty()
+    row = board.read_fuses()
+    if row.can_reach(target) and row.decode() != :intact(target) {
+      expect board.saved() == :part_burned(target)
+      expect failure is not none or is_cut
+    } else {
+      expect board.stored.is_empty() or is_cut
+    }
+  }
+
+  // Whatever was kept, one boot with no trouble deals with it.
+  board.suffer([])
+  before = board
+  _ = run(edit board, :boot(:good))
+  expect board.stored.is_empty()
+  if before.saved() is :part_burned(target) and before.row.can_reach(target) {
+    expect board.row.decode() == :intact(target)
+  }
+}
+
+test "an update starts only if nothing is saved" (events: List<Event>, tool: Tool)
+    with Console = FakeStdout.new() {
+  var board = any_first_board()
+  for event in events {
+    board.suffer(event.troubles)
+    _ = run(edit board, event.action)
+
+    var next = copy board
+    next.suffer([])
+    before = next
+    failure = run(edit next, :start(tool, 8))
+    if before.saved() is :nothing {
+      expect failure is none
+    } else {
+      expect failure is not none and next == before
+    }
+  }
+}
