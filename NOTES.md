@@ -21,6 +21,7 @@ None. The owner has decided the earlier ones, and the answers are under "Decided
 12. The driver calls burn exactly the mask's fuses, each once, so rules 3 to 6 hold for them too.
 13. No driver call is empty, or crosses from one word of 32 fuses into the next.
 14. If the row was intact, it's still intact after each driver call whose fuses all take.
+15. Only a person can give up a saved, part-burned update that can still reach its target.
 
 ## Decided by the owner
 - **An update outlives its tool,** as a record of 64 bytes. The record keeps the target, the spare slot,
@@ -63,3 +64,8 @@ None. The owner has decided the earlier ones, and the answers are under "Decided
   by then, even a mask of zero, or if the fresh read has a burned fuse that the record doesn't.
 - A fuse that only a refused plan read before saving doesn't make an update part-burned.
 - A part-burned update can be finished at any time, even if its image was never written.
+- None of the demo's tools starts an update while anything is saved, even those that never save.
+- The on-board tool goes by its latest read to tell whether the row can reach the target. So if only an
+  earlier read showed a fuse past it, each boot fails as `fuse_cleared` until a person gives up.
+- If a fuse hasn't taken after three burns in one boot, the on-board tool fails as `wrong_row`.
+- If a bad boot also has full storage, the on-board tool fails with what was wrong with the boot.

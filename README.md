@@ -118,10 +118,25 @@ A power cut loses whatever happened since the last record that you stored. So sa
 Replace the old record in one step, as by writing a new file and renaming it, and don't report success
 until the new one would survive a power cut. A half-written record is damaged, and its update is lost.
 
+### When to end an update
+An ordinary update whose plan is refused has burned nothing, so you can abandon it. But once you have a
+mask, or the update is part-burned, **only finish it if the row reads as the target, or can't reach it.**
+Otherwise fail with the reason, keep the record, and try again at the next boot. A bad boot, full storage or
+a bad read may pass, and a half-burned row stays damaged if its update is gone.
+
+If you can't store a new record, leave the old one there, and let go by a `pause` whose function stores
+nothing. That loses what a power cut would. If the old record is from before the mask, you've burned nothing,
+and the update comes back as an ordinary one.
+
+So that no board is stuck for good, let a person give up, as the demo's `give_up` does. It abandons an
+ordinary update or finishes a part-burned one, reports how that went, and erases whatever is stored. It fails
+if `finish` does. A new update can then repair the row.
+
 ### When to erase
 Erase the record **after** `finish` or `abandon`, even if `finish` failed, and before you start another
 update. To erase it, leave no bytes, or only 0x00, or only 0xFF. If you erase it first, a power cut can
-lose a part-burned update. Resume at each boot, and only start an update if nothing is saved.
+lose a part-burned update. Resume at each boot. While anything is saved, refuse to start an update, and
+write nothing.
 
 If `resume` fails, there's no update to end. A record in an unknown format may be a newer firmware's, so
 keep it unless you mean to give that update up. Otherwise report it, erase it, and start a new update from

@@ -1,7 +1,7 @@
 // Update tools for a simulated board. To write one that runs on another machine, start from
 // `install`, or from `install_by_calls` to use the fuse driver. For one that runs on the board,
 // start from `write_and_pause`, `carry_on` and `give_up`.
-import fuses { BootReport, Burn, Row, Slot, Update }
+import fuses { BootReport, Burn, Misburn, PartBurned, Refusal, Row, Slot, Update }
 import u128 { U128 }
 
 data Image { version: Int, is_healthy: Bool = true }
@@ -23,6 +23,14 @@ type StorageFull {}
 
 StorageFull is Shown {
   fn text(self) -> Text { "there's no room to store the record" }
+}
+
+type AlreadySaved {}
+
+AlreadySaved is Shown {
+  fn text(self) -> Text {
+    "an update is already saved, and has to end or be given up first"
+  }
 }
 
 fn Board.read_fuses(self) -> Row { Row { bits: @row.bits.bit_and(@misread_fuses.bit_not()) } }
@@ -54,11 +62,24 @@ fn Board.store(edit self, record: [u8]) {
 
 fn Board.erase_record(edit self) { @stored.clear() }
 
-// Writes the image, boots it, and makes its slot the default if it's healthy.
-fn switch_and_plan(edit board: Board, image: Image) -> Burn {
+fn Board.has_record(self) -> Bool {
+  @stored.any(byte => byte != 0x00) and @stored.any(byte => byte != 0xff)
+}
+
+// Even a tool that never saves has to look for a record, since its image and its burn would replace
+// that update's.
+fn start_and_write(edit board: Board, image: Image) -> Update {
+  if board.has_record() { fail AlreadySaved {} }
+
   var update = Update.start(board.read_fuses(), image.version, board.running)
   board.write_spare(image)
   update.record_written()
+  update
+}
+
+// Writes the image, boots it, and makes its slot the default if it's healthy.
+fn switch_and_plan(edit board: Board, image: Image) -> Burn {
+  var update = start_and_write(edit board, image)
   update.record_boot(board.try_spare())
 
   new_slot = update.spare
@@ -105,9 +126,7 @@ fn install_by_calls(edit board: Board, image: Image) {
 
 // Writes the image, and lets go of the update so that the tool can exit and the board can reboot.
 fn write_and_pause(edit board: Board, image: Image) {
-  var update = Update.start(board.read_fuses(), image.version, board.running)
-  board.write_spare(image)
-  update.record_written()
+  update = start_and_write(edit board, image)
   serial = board.serial
   match update.pause(serial, record => board.store(record)) {
     :paused => Console.print("  paused")
@@ -141,11 +160,17 @@ fn carry_on(edit board: Board, report: BootReport) {
       var part = take saved
       board.store(part.save(board.serial)) catch e { Console.print("  not saved: {e}") }
       part.record_boot(report)
-      match part.plan_burn(board.read_fuses()) {
+      row = board.read_fuses()
+      match part.plan_burn(row) {
         :ready(burn) => burn_and_finish(edit board, burn, report.slot)
         :refused(refused, reason) => {
           Console.print("  no mask: {reason}")
-          refused.finish(board.read_fuses()) catch e {
+          if not is_settled(row, refused.target) {
+            keep_for_next_boot(edit board, refused)
+            fail reason
+          }
+
+          refused.finish(row) catch e {
             board.erase_record()
             fail e
           }
@@ -157,12 +182,37 @@ fn carry_on(edit board: Board, report: BootReport) {
   }
 }
 
+// No later boot could do better, since the row reads as the target or can't reach it. Until then,
+// only a person may end an update that has started to burn.
+fn is_settled(row: Row, target: Int) -> Bool {
+  row.decode() == :intact(target) or not row.can_reach(target)
+}
+
+fn keep_for_next_boot(edit board: Board, take part: PartBurned) {
+  serial = board.serial
+  match part.pause(serial, record => board.store(record)) {
+    :paused => {}
+    :not_stored(kept, reason) => {
+      Console.print("  not saved: {reason}")
+
+      // The next boot resumes from the record that's already there.
+      :paused = kept.pause<StorageFull>(serial, _ => {}) else panic("nothing can fail to be stored")
+    }
+  }
+}
+
 fn burn_and_finish(edit board: Board, take burn: Burn, new_slot: Slot) {
   // Switch slots first, since the boot loader may reject the old image once a fuse is burned.
   board.running = new_slot
+  var refusal: Refusal? = none
   for tries in 0..=3 {
     // Save after each read, and burn nothing until the record says that the mask is out.
     board.store(burn.save(board.serial)) catch e {
+      if not is_settled(burn.row, burn.target) {
+        let_go(burn)
+        fail e
+      }
+
       Console.print("  not saved: {e}")
       break
     }
@@ -171,15 +221,29 @@ fn burn_and_finish(edit board: Board, take burn: Burn, new_slot: Slot) {
     Console.print("  burning 0x{burn.mask.hex(1)}")
     board.burn(burn.mask)
     if board.loses_power_in_burn { return cut_power(burn) }
-    burn.replan(board.read_fuses()) catch _ {}  // The mask is then zero, and `finish` says why.
+    burn.replan(board.read_fuses()) catch e { refusal = e }  // The mask is then zero.
   }
 
-  burn.finish(board.read_fuses()) catch e {
+  // Finish with the read that decides to, since another one might differ.
+  row = burn.row
+  if not is_settled(row, burn.target) {
+    let_go(burn)
+    if refusal is some(reason) { fail reason }
+    fail Misburn.wrong_row(row)
+  }
+
+  burn.finish(row) catch e {
     board.erase_record()
     fail e
   }
 
   board.erase_record()
+}
+
+// Stores nothing, so the next boot resumes from the record that's already there. Only call this
+// once you've tried to save the latest read.
+fn let_go(take burn: Burn) {
+  :paused = burn.pause<StorageFull>(u128.zero, _ => {}) else panic("nothing can fail to be stored")
 }
 
 // Only runs when a person asks for it. It always erases what's stored, and then fails if it
@@ -212,7 +276,7 @@ fn give_up(edit board: Board) {
 
 // This is the simulation's, and not for a real tool. It loses the update and stores nothing.
 fn cut_power(take burn: Burn) {
-  :paused = burn.pause<StorageFull>(u128.zero, _ => {}) else panic("nothing can fail to be stored")
+  let_go(burn)
   Console.print("  the power fails")
 }
 

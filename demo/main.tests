@@ -80,7 +80,7 @@ test "the tool on the board burns nothing that it can't save first"
   var board = paused_board()
   board.is_storage_full = true
   record = board.stored
-  expect failure_of_boot(edit board, good_boot) == "there's no room to store the record"
+  expect carry_on(edit board, good_boot) fails StorageFull {}
   expect board.row == version_3 and board.stored == record
 
   board.is_storage_full = false
@@ -161,11 +161,6 @@ fn Board.saved(self) -> Saved {
   saved
 }
 
-fn failure_of_boot(edit board: Board, report: BootReport) -> Text? {
-  carry_on(edit board, report) catch e { return "{e}" }
-  none
-}
-
 // Returns the masks that a good boot burns. It has to reach version 5 and erase the record.
 fn burns_of_good_boot(take board: Board) -> List<Text> {
   var stdout = FakeStdout.new()
@@ -181,7 +176,7 @@ test "a half-burned update outlasts a bad boot, full storage and a bad read"
   expect board.row == row_of(0x17) and board.saved() == :part_burned(5)
 
   board.is_storage_full = true
-  expect failure_of_boot(edit board, good_boot) == "there's no room to store the record"
+  expect carry_on(edit board, good_boot) fails StorageFull {}
   expect board.row == row_of(0x17) and board.saved() == :part_burned(5)
 
   board.is_storage_full = false
@@ -211,9 +206,7 @@ test "a fuse that never takes leaves the update saved" with Console = FakeStdout
 test "a bad read in mid-burn leaves the update saved" with Console = FakeStdout.new() {
   var board = paused_board()
   board.misread_fuses = U128 { low: 0x01 }
-  var failure = ""
-  burn_and_finish(edit board, burning(), :b) catch e { failure = "{e}" }
-  expect failure == "a fuse that was burned now reads as unburned"
+  expect burn_and_finish(edit board, burning(), :b) fails :fuse_cleared
   expect board.saved() == :part_burned(5)
 
   board.misread_fuses = u128.zero
@@ -230,8 +223,13 @@ test "a fuse past the target in mid-burn ends the update" with Console = FakeStd
 test "no tool starts an update over a half-burned one" with Console = FakeStdout.new() {
   before = after_power_cut()
   var board = copy before
-  expect start_with(each(Tool.all), edit board, Image { version: 6 }) fails _
+  expect start_with(each(Tool.all), edit board, Image { version: 6 }) fails AlreadySaved {}
   expect board == before
+}
+
+test "blank storage doesn't stop an update" with Console = FakeStdout.new() {
+  var board = Board { row: version_3, stored: List.filled(each(1, 64), each(u8(0x00), 0xff)) }
+  expect start_with(each(Tool.all), edit board, Image { version: 5 }) succeeds
 }
 
 type Tool = on_board | by_mask | by_calls
