@@ -12,7 +12,7 @@ type Board {
   weak_fuses: U128 = u128.zero,     // These only take the second time that they're burned.
   dead_fuses: U128 = u128.zero,     // These never take.
   misread_fuses: U128 = u128.zero,  // These read as unburned, even if they're burned.
-  spare_image: Image? = none,
+  images: Map<Slot, Image> = Map(),
   serial: U128 = U128 { low: 7 },
   stored: List<u8> = [],  // This survives a reboot or a power cut.
   is_storage_full: Bool = false,
@@ -35,10 +35,10 @@ AlreadySaved is Shown {
 
 fn Board.read_fuses(self) -> Row { Row { bits: @row.bits.bit_and(@misread_fuses.bit_not()) } }
 
-fn Board.write_spare(edit self, image: Image) { @spare_image = image }
+fn Board.write_image(edit self, slot: Slot, image: Image) { @images[slot] = image }
 
 fn Board.try_spare(self) -> BootReport {
-  image = @spare_image else panic("the spare slot is written before it's booted")
+  image = @images.get(@running.other()) else panic("the spare slot is written before it's booted")
   BootReport { slot: @running.other(), version: image.version, is_healthy: image.is_healthy }
 }
 
@@ -72,7 +72,7 @@ fn start_and_write(edit board: Board, image: Image) -> Update {
   if board.has_record() { fail AlreadySaved {} }
 
   var update = Update.start(board.read_fuses(), image.version, board.running)
-  board.write_spare(image)
+  board.write_image(update.spare, image)
   update.record_written()
   update
 }

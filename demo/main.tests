@@ -161,11 +161,11 @@ fn Board.saved(self) -> Saved {
   saved
 }
 
-// Returns the masks that a good boot burns. It has to reach version 5 and erase the record.
-fn burns_of_good_boot(take board: Board) -> List<Text> {
+// Returns the masks that a good boot burns. It has to reach the version and erase the record.
+fn burns_of_good_boot(take board: Board, version: fuses.Version = 5) -> List<Text> {
   var stdout = FakeStdout.new()
-  with Console = edit stdout { carry_on(edit board, good_boot) }
-  expect board.row.decode() == :intact(5) and board.stored.is_empty()
+  with Console = edit stdout { carry_on(edit board, BootReport { ..good_boot, version }) }
+  expect board.row.decode() == :intact(version) and board.stored.is_empty()
   stdout.out.utf8_lossy().lines().filter_map(line => line.strip_prefix("  burning "))
 }
 
@@ -240,6 +240,26 @@ fn start_with(tool: Tool, edit board: Board, image: Image) {
     :by_mask => install(edit board, image)
     :by_calls => install_by_calls(edit board, image)
   }
+}
+
+test "after a fallback, the next update goes in the slot that didn't boot"
+    with Console = FakeStdout.new() {
+  var board = after_power_cut()
+  board.images[:a] = Image { version: 3 }
+  expect carry_on(edit board, old_boot) fails :wrong_slot
+  expect board.saved() == :part_burned(5)
+
+  before = board
+  expect write_and_pause(edit board, Image { version: 6 }) fails AlreadySaved {}
+  expect board == before
+
+  expect give_up(edit board) fails :wrong_row(row_of(0x17))
+  expect board.stored.is_empty()
+
+  write_and_pause(edit board, Image { version: 6 })
+  expect board.images.get(:a) == Image { version: 3 }
+  expect board.images.get(:b) == Image { version: 6 }
+  expect burns_of_good_boot(board, 6) == ["0x28"]
 }
 
 // The tests below take a board through any events, and check a rule at each one.
