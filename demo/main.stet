@@ -35,7 +35,11 @@ AlreadySaved is Shown {
 
 fn Board.read_fuses(self) -> Row { Row { bits: @row.bits.bit_and(@misread_fuses.bit_not()) } }
 
-fn Board.write_image(edit self, slot: Slot, image: Image) { @images[slot] = image }
+fn Board.write_image(edit self, slot: Slot, image: Image) {
+  proved require slot != @running
+
+  @images[slot] = image
+}
 
 fn Board.try_spare(self) -> BootReport {
   image = @images.get(@running.other()) else panic("the spare slot is written before it's booted")
@@ -139,6 +143,8 @@ fn write_and_pause(edit board: Board, image: Image) {
 
 // Runs after every boot.
 fn carry_on(edit board: Board, report: BootReport) {
+  claim board.running == report.slot
+
   resumed = Update.resume(board.stored, board.serial, board.read_fuses())
   Console.print("  booted slot {report.slot.name}: {resumed.message()}")
   match take resumed {

@@ -382,3 +382,20 @@ test "an update starts only if nothing is saved" (events: List<Event>, tool: Too
     }
   }
 }
+
+test "no tool writes to the slot that the latest boot ran" (events: List<Event>)
+    with Console = FakeStdout.new() {
+  var board = paused_board(), booted = Slot.a
+  for event in events {
+    board.suffer(event.troubles)
+    if event.action is :boot(boot) { booted = board.report_of(boot).slot }
+    board.images.clear()  // Any image that's there afterward was written by this event.
+    _ = run(edit board, event.action)
+    expect not board.images.has(booted)
+
+    // These tools boot the image that they write.
+    if event.action is :start(:by_mask | :by_calls, _) and not board.images.is_empty() {
+      booted = booted.other()
+    }
+  }
+}
