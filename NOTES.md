@@ -1,7 +1,12 @@
 # Notes
 
 ## Open questions
-None. The owner has decided the earlier ones, and the answers are under "Decided by the owner".
+- **Should a tool start an update while an unhealthy image is running?** If slot b boots unhealthy, and its
+  update is abandoned, rule 16 sends the next image to slot a, which holds the only healthy one. The tools
+  do that, and README.md says to boot the healthy slot first. Refusing instead would leave no way to update
+  a board whose only image is unhealthy.
+
+The owner has decided the earlier ones, and the answers are under "Decided by the owner".
 
 ## Rules that must always hold
 1. A row reads as version n exactly when its lowest n fuses are burned and no others. Any other row
@@ -22,6 +27,7 @@ None. The owner has decided the earlier ones, and the answers are under "Decided
 13. No driver call is empty, or crosses from one word of 32 fuses into the next.
 14. If the row was intact, it's still intact after each driver call whose fuses all take.
 15. Only a person can give up a saved, part-burned update that can still reach its target.
+16. No tool writes an image to the slot that's running.
 
 ## Decided by the owner
 - **An update outlives its tool,** as a record of 64 bytes. The record keeps the target, the spare slot,
@@ -69,3 +75,4 @@ None. The owner has decided the earlier ones, and the answers are under "Decided
   earlier read showed a fuse past it, each boot fails as `fuse_cleared` until a person gives up.
 - If a fuse hasn't taken after three burns in one boot, the on-board tool fails as `wrong_row`.
 - If a bad boot also has full storage, the on-board tool fails with what was wrong with the boot.
+- Before a tool writes an image, it makes the running slot the default.

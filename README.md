@@ -22,6 +22,7 @@ fn main() {
   var board = Board { row: Row { bits: U128 { low: 0b111 } } }
   Console.print("{board.read_fuses().decode()}")  // intact(3)
 
+  // `running` is the slot that the latest boot ran, which may not be the default one.
   var update = Update.start(board.read_fuses(), 5, running: :a)
 
   // Write the new image to update.spare, boot it, and pass on what the board says.
@@ -107,6 +108,13 @@ A resumed update has its target and spare slot, knows whether the image was writ
 that was read as burned. It has no boot report, so it needs a new healthy one before any mask. It's
 part-burned if its mask had ever been handed out when it was saved, or if the fresh read has a burned fuse
 that the record doesn't. It then stays part-burned, and can't be abandoned.
+
+### Which slot to write
+**Never write an image to the slot that's running.** It may hold the only image that boots.
+- Give `Update.start` the slot that the latest boot ran. After a fallback, that isn't the default slot. If
+  that boot was unhealthy, boot the healthy slot first, or the update will overwrite it.
+- A resumed update's `spare` is the slot that was spare when it started. Once the new image has booted,
+  **`spare` is the running slot.** So before you write the image again, check that `spare` isn't running.
 
 ### When to save
 A power cut loses whatever happened since the last record that you stored. So save:

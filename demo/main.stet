@@ -8,9 +8,10 @@ data Image { version: Int, is_healthy: Bool = true }
 
 type Board {
   row: Row,
-  running: Slot = :a,
-  weak_fuses: U128 = u128.zero,     // These only take the second time that they're burned.
-  dead_fuses: U128 = u128.zero,     // These never take.
+  running: Slot = :a,  // The slot that the latest boot ran.
+  default_slot: Slot = :a,  // The boot loader tries this first, but may fall back to the other.
+  weak_fuses: U128 = u128.zero,  // These only take the second time that they're burned.
+  dead_fuses: U128 = u128.zero,  // These never take.
   misread_fuses: U128 = u128.zero,  // These read as unburned, even if they're burned.
   images: Map<Slot, Image> = Map(),
   serial: U128 = U128 { low: 7 },
@@ -41,9 +42,12 @@ fn Board.write_image(edit self, slot: Slot, image: Image) {
   @images[slot] = image
 }
 
-fn Board.try_spare(self) -> BootReport {
-  image = @images.get(@running.other()) else panic("the spare slot is written before it's booted")
-  BootReport { slot: @running.other(), version: image.version, is_healthy: image.is_healthy }
+// Boots the slot that isn't running. If its image isn't healthy, the board then falls back.
+fn Board.try_spare(edit self) -> BootReport {
+  slot = @running.other()
+  image = @images.get(slot) else panic("the spare slot is written before it's booted")
+  if image.is_healthy { @running = slot }
+  BootReport { slot, version: image.version, is_healthy: image.is_healthy }
 }
 
 fn Board.burn(edit self, mask: U128) {
@@ -76,6 +80,9 @@ fn start_and_write(edit board: Board, image: Image) -> Update {
   if board.has_record() { fail AlreadySaved {} }
 
   var update = Update.start(board.read_fuses(), image.version, board.running)
+
+  // After a fallback the spare slot is the default, which an image that's untried mustn't be.
+  board.default_slot = board.running
   board.write_image(update.spare, image)
   update.record_written()
   update
@@ -96,7 +103,7 @@ fn switch_and_plan(edit board: Board, image: Image) -> Burn {
   }
 
   // Switch slots first, since the boot loader may reject the old image once a fuse is burned.
-  board.running = new_slot
+  board.default_slot = new_slot
   burn
 }
 
@@ -145,6 +152,7 @@ fn write_and_pause(edit board: Board, image: Image) {
 fn carry_on(edit board: Board, report: BootReport) {
   claim board.running == report.slot
 
+  board.running = report.slot
   resumed = Update.resume(board.stored, board.serial, board.read_fuses())
   Console.print("  booted slot {report.slot.name}: {resumed.message()}")
   match take resumed {
@@ -209,7 +217,7 @@ fn keep_for_next_boot(edit board: Board, take part: PartBurned) {
 
 fn burn_and_finish(edit board: Board, take burn: Burn, new_slot: Slot) {
   // Switch slots first, since the boot loader may reject the old image once a fuse is burned.
-  board.running = new_slot
+  board.default_slot = new_slot
   var refusal: Refusal? = none
   for tries in 0..=3 {
     // Save after each read, and burn nothing until the record says that the mask is out.

@@ -61,7 +61,7 @@ test "the tool that uses the driver burns just the weak fuses again" {
     "  burn 1 fuse from fuse 28",
     "  burn 1 fuse from fuse 30",
   ]
-  expect board.row.decode() == :intact(33)
+  expect board.row.decode() == :intact(33) and board.default_slot == :b
 }
 
 fn paused_board() -> Board {
@@ -90,7 +90,7 @@ test "the tool on the board burns nothing that it can't save first"
 test "after a bad boot, it abandons the update and erases it" with Console = FakeStdout.new() {
   var board = paused_board()
   expect carry_on(edit board, bad_boot) fails :unhealthy
-  expect board.row == version_3 and board.running == :a and board.stored.is_empty()
+  expect board.row == version_3 and board.default_slot == :a and board.stored.is_empty()
 }
 
 test "if every fuse took before the power cut, a bad boot finishes with no mask"
@@ -109,7 +109,7 @@ fn after_power_cut(bits: u64 = 0x17) -> Board {
   board.weak_fuses = U128 { low: 0x1f & ~bits }
   carry_on(edit board, good_boot)
   board.loses_power_in_burn = false
-  expect board.row == row_of(bits)
+  expect board.row == row_of(bits) and board.default_slot == :b
   board
 }
 
@@ -258,7 +258,7 @@ test "after a fallback, the next update goes in the slot that didn't boot"
 
   write_and_pause(edit board, Image { version: 6 })
   expect board.images.get(:a) == Image { version: 3 }
-  expect board.images.get(:b) == Image { version: 6 }
+  expect board.images.get(:b) == Image { version: 6 } and board.default_slot == :a
   expect burns_of_good_boot(board, 6) == ["0x28"]
 }
 
