@@ -1,5 +1,5 @@
 import system { FakeLog, FakeStdout }
-import /tests/plain { with_check }
+import /tests/plain { at_version, with_check }
 import /tests/tool { burning, end }
 
 test "the demo burns for the good images, and for no others" {
@@ -57,11 +57,28 @@ test "the tool that uses the driver burns just the weak fuses again" {
   with Console = edit stdout { install_by_calls(edit board, Image { version: 33 }) }
   expect stdout.out.utf8_lossy().lines() == [
     "  burn 29 fuses from fuse 3",
-    "  burn 1 fuse from fuse 32",
     "  burn 1 fuse from fuse 28",
     "  burn 1 fuse from fuse 30",
+    "  burn 1 fuse from fuse 32",
   ]
   expect board.row.decode() == :intact(33) and board.default_slot == :b
+}
+
+test "the tool that uses the driver doesn't go on past fuses that never take" {
+  var board = Board { row: at_version(30), dead_fuses: U128 { low: 0xff_ffff << 40 } }
+  var stdout = FakeStdout.new()
+  with Console = edit stdout {
+    expect install_by_calls(edit board, Image { version: 70 }) fails :wrong_row(at_version(40))
+  }
+
+  expect stdout.out.utf8_lossy().lines() == [
+    "  burn 2 fuses from fuse 30",
+    "  burn 32 fuses from fuse 32",
+    "  burn 24 fuses from fuse 40",
+    "  burn 24 fuses from fuse 40",
+    "  burn 24 fuses from fuse 40",
+  ]
+  expect board.row.decode() == :intact(40)
 }
 
 fn paused_board() -> Board {
