@@ -59,6 +59,9 @@ fn Board.burn(edit self, mask: U128) {
 fn Board.burn_fuses(edit self, first_fuse: Int, count: Int) {
   require first_fuse >= 0 and 1 <= count <= 32 - first_fuse % 32
 
+  // Burning above a fuse that hasn't taken could damage the row for good.
+  proved require @read_fuses().bits.bit_not().trailing_zeros() >= first_fuse
+
   @burn(u128.max_value.shr(128 - count).shl(first_fuse))
 }
 

@@ -81,6 +81,29 @@ test "the tool that uses the driver doesn't go on past fuses that never take" {
   expect board.row.decode() == :intact(40)
 }
 
+test "driver calls get as far as the first dead fuse, and into no later word" (
+  ends: (fuses.Version, fuses.Version),
+  weak: List<fuses.Position>,
+  dead: List<fuses.Position>,
+) with Console = FakeStdout.new() {
+  from = min(ends.0, ends.1)
+  target = max(ends.0, ends.1)
+  var board = Board {
+    row: at_version(from),
+    weak_fuses: plain.row_of(weak).bits,
+    dead_fuses: plain.row_of(dead).bits,
+  }
+
+  if dead.filter(fuse => from <= fuse < target).min() is some(stop) {
+    expect install_by_calls(edit board, Image { version: target }) fails :wrong_row(_)
+    expect (plain.lowest_gap(board.row) else board.row.lowest_reachable()) == stop
+    expect plain.burned_in(board.row.bits).all(fuse => fuse / 32 <= stop / 32)
+  } else {
+    install_by_calls(edit board, Image { version: target })
+    expect board.row == at_version(target)
+  }
+}
+
 fn paused_board() -> Board {
   var board = Board { row: version_3 }
   write_and_pause(edit board, Image { version: 5 })
