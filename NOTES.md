@@ -28,6 +28,7 @@ The owner has decided the earlier ones, and the answers are under "Decided by th
 14. If the row was intact, it's still intact after each driver call whose fuses all take.
 15. Only a person can give up a saved, part-burned update that can still reach its target.
 16. No tool writes an image to the slot that's running.
+17. No driver call is made while a lower fuse of the mask reads as unburned.
 
 ## Decided by the owner
 - **An update outlives its tool,** as a record of 64 bytes. The record keeps the target, the spare slot,

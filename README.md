@@ -68,16 +68,29 @@ A third uses the fuse driver, for an update that crosses words.
 ## Calls to the fuse driver
 The board's driver burns `count` neighboring fuses, from `first_fuse` upward, and each `DriverCall` has
 those two numbers. The row is four words of 32 fuses: 0 to 31, 32 to 63, 64 to 95 and 96 to 127. A call
-stays in one word, so its count is from 1 to 32. In place of burning the mask, make the calls in order:
+stays in one word, so its count is from 1 to 32. In place of burning the mask, **make only the first
+call, read the row, and plan again.** Going on above a fuse that didn't take could damage the row for good.
+Finish when no call is left, or after three in a row that burn nothing new:
 
 ```stet
-for call in burn.driver_calls() {
+var fruitless_calls = 0
+while fruitless_calls < 3 {
+  calls = burn.driver_calls()
+  call = calls.first() else break
   Console.print("{call}")  // burn 2 fuses from fuse 3
   board.burn_fuses(call.first_fuse, call.count)
+
+  before = burn.row
+  burn.replan(board.read_fuses()) catch _ { break }  // `finish` reports a row that went wrong.
+  fruitless_calls = if burn.row == before { fruitless_calls + 1 } else { 0 }
 }
+
+burn.finish(board.read_fuses())
 ```
 
-They burn just the mask's fuses, lowest first, in as few calls as can do that.
+There `burn` is a `var`. A tool that saves also has to follow "When to save" and "When to end an update".
+
+A list of calls burns just the mask's fuses, lowest first, in as few calls as can do that.
 
 | The row as it last read | Target | The calls, as (first fuse, count) |
 |-|-|-|
@@ -88,6 +101,8 @@ They burn just the mask's fuses, lowest first, in as few calls as can do that.
 
 - An intact row is still intact after each call whose fuses all take, so a power cut between two calls
   doesn't damage it. Save before the first call, as you would before burning a mask.
+- **One call can still leave a gap of its own,** if one of its fuses doesn't take and a higher one does.
+  So can a mask that's burned all at once. If that fuse never takes, the row stays damaged.
 - No call passes over a fuse that's already burned, so a damaged row may need several in one word.
 - After a `replan`, ask again, for the calls that are left. If it was refused, there are none, so an empty
   list doesn't mean that the burn worked. `finish` tells you that.
@@ -220,6 +235,7 @@ The rules about an update carry across a restart only if it resumes from a recor
 
 **Driver calls**
 - They burn exactly the mask's fuses, each once, lowest first, so the rules for masks hold for them too.
+- The first call starts at the lowest fuse that the latest read shows unburned.
 - No call is empty or crosses into the next word, and no shorter list of such calls burns exactly the
   same fuses.
 - If the latest read was intact, the row is still intact after each call, so long as the calls are made
@@ -266,7 +282,7 @@ tests/ also compares rows, masks, driver calls and whole updates, restarts inclu
 - It can't see what your tool burns. A mask and a driver call are just numbers, so a copy from before a
   `replan` is out of date. Read `burn.mask` or `burn.driver_calls()` again each time.
 - A power cut during a driver call, or a fuse that doesn't take, can leave a gap. Planning again from a
-  fresh read gives the calls that fill it.
+  fresh read gives the calls that fill it, if its fuses ever take.
 - It can't see what you store. A power cut or a panic loses all that happened since your last save. The
   update forgets those reads, and if its mask wasn't saved, it may come back as one that can be abandoned.
   An update that was never saved is lost altogether. `pause` believes your function when it returns.

@@ -196,9 +196,13 @@ fn row_refusal(earlier: Row, row: Row, target: Version) -> Refusal? {
   none
 }
 
-// Returns the calls to the fuse driver that burn the mask, in the order to make them.
+// Returns the calls to the fuse driver that burn the mask, lowest first. Make the first, and then
+// `replan` and ask again, since the rest would damage the row if one of its fuses didn't take.
 pub fn Burn.driver_calls(self) -> List<DriverCall> {
   claim are_calls_for(result, @mask)
+
+  // The first call starts at the lowest fuse that the latest read shows unburned.
+  claim if result.size > 0 { result[0].first_fuse == @row.bits.bit_not().trailing_zeros() }
 
   calls_for(@mask)
 }

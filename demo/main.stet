@@ -122,17 +122,21 @@ fn install(edit board: Board, image: Image) {
   burn.finish(board.read_fuses())
 }
 
+// Makes only the first call of each plan, since the later ones assume that all of its fuses took.
 fn install_by_calls(edit board: Board, image: Image) {
   var burn = switch_and_plan(edit board, image)
-  for _ in 0..3 {
-    calls = burn.driver_calls()
-    if calls.is_empty() { break }
-    for call in calls {
-      Console.print("  {call}")
-      board.burn_fuses(call.first_fuse, call.count)
-    }
+  var fruitless_calls = 0
+  while fruitless_calls < 3 {
+    invariant burn.row == board.read_fuses()
 
+    calls = burn.driver_calls()
+    call = calls.first() else break
+    Console.print("  {call}")
+    board.burn_fuses(call.first_fuse, call.count)
+
+    before = burn.row
     burn.replan(board.read_fuses()) catch _ { break }  // `finish` reports a row that went wrong.
+    fruitless_calls = if burn.row == before { fruitless_calls + 1 } else { 0 }
   }
 
   burn.finish(board.read_fuses())
