@@ -158,6 +158,9 @@ fn write_and_pause(edit board: Board, image: Image) {
 // Runs after every boot.
 fn carry_on(edit board: Board, report: BootReport) {
   claim board.running == report.slot
+  claim if succeeds {
+    any Update.resume returned resumed { is_good_boot(report, resumed) }
+  }
 
   board.running = report.slot
   resumed = Update.resume(board.stored, board.serial, board.read_fuses())
@@ -200,6 +203,17 @@ fn carry_on(edit board: Board, report: BootReport) {
         }
       }
     }
+  }
+}
+
+// If an update is saved, the boot was of its image, and was healthy.
+spec fn is_good_boot(report: BootReport, resumed: fuses.Resumed) -> Bool {
+  match resumed {
+    :nothing_saved => true
+    :update(update) => report
+      == BootReport { slot: update.spare, version: update.target, is_healthy: true }
+    :part_burned(part) => report
+      == BootReport { slot: part.spare, version: part.target, is_healthy: true }
   }
 }
 
