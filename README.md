@@ -147,6 +147,10 @@ mask, or the update is part-burned, **only finish it if the row reads as the tar
 Otherwise fail with the reason, keep the record, and try again at the next boot. A bad boot, full storage or
 a bad read may pass, and a half-burned row stays damaged if its update is gone.
 
+`finish` only judges the row. If every fuse took before the power failed, and the next boot is unhealthy or
+of the old slot, finish the update and erase the record, but then **fail with what was wrong with the boot.**
+If `finish` itself fails, report that first.
+
 If you can't store a new record, leave the old one there, and let go by a `pause` whose function stores
 nothing. That loses what a power cut would. If the old record is from before the mask, you've burned nothing,
 and the update comes back as an ordinary one.

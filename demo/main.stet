@@ -189,17 +189,19 @@ fn carry_on(edit board: Board, report: BootReport) {
         :ready(burn) => burn_and_finish(edit board, burn, report.slot)
         :refused(refused, reason) => {
           Console.print("  no mask: {reason}")
-          if not is_settled(row, refused.target) {
-            keep_for_next_boot(edit board, refused)
-            fail reason
-          }
+          if is_settled(row, refused.target) {
+            refused.finish(row) catch e {
+              board.erase_record()
+              fail e
+            }
 
-          refused.finish(row) catch e {
             board.erase_record()
-            fail e
+          } else {
+            keep_for_next_boot(edit board, refused)
           }
 
-          board.erase_record()
+          // Even if every fuse took, the boot was bad.
+          fail reason
         }
       }
     }

@@ -135,14 +135,15 @@ test "after a bad boot, it abandons the update and erases it" with Console = Fak
 
 test "if every fuse took before the power cut, any boot finishes, but a bad one fails"
     with Console = FakeStdout.new() {
-  (report, failure) = each(
-    (bad_boot, "the new image reported that it isn't healthy"),
-    (old_boot, "the board booted the old slot"),
-  )
   var board = after_power_cut(0x1f)
   board.is_storage_full = each(false, true)
   expect burns_of_good_boot(board).is_empty()
-  expect failure_of_boot(edit board, report) == failure
+  if each(true, false) {
+    expect carry_on(edit board, bad_boot) fails :unhealthy
+  } else {
+    expect carry_on(edit board, old_boot) fails :wrong_slot
+  }
+
   expect board.row == row_of(0x1f) and board.stored.is_empty()
 }
 
@@ -151,11 +152,6 @@ test "a failure to finish comes before a bad boot" with Console = FakeStdout.new
   board.forge_byte(22, 0x02)  // An earlier read showed fuse 9.
   expect carry_on(edit board, each(good_boot, bad_boot, old_boot)) fails :stray_fuse(9)
   expect board.stored.is_empty()
-}
-
-fn failure_of_boot(edit board: Board, report: BootReport) -> Text? {
-  carry_on(edit board, report) catch e { return "{e}" }
-  none
 }
 
 fn row_of(bits: u64) -> Row { Row { bits: U128 { low: bits } } }
