@@ -316,6 +316,42 @@ test "after a fallback, the next update goes in the slot that didn't boot"
   expect burns_of_good_boot(board, 6) == ["0x28"]
 }
 
+fn expect_nothing_saved_at_next_boot(take board: Board) {
+  var stdout = FakeStdout.new()
+  with Console = edit stdout { carry_on(edit board, good_boot) }
+  expect stdout.out.utf8_lossy().lines() == ["  booted slot b: no update is saved"]
+}
+
+test "a damaged record is reported once" with Console = FakeStdout.new() {
+  var board = after_power_cut()
+  board.stored[each(0..64)] ^= 0x40
+  expect carry_on(edit board, good_boot) fails :damaged(:failed_check)
+  expect_nothing_saved_at_next_boot(board)
+}
+
+test "another board's record is reported once" with Console = FakeStdout.new() {
+  var board = after_power_cut()
+  board.serial = U128 { low: 8 }
+  expect carry_on(edit board, good_boot) fails :other_board(U128 { high: 0, low: 7 })
+  expect_nothing_saved_at_next_boot(board)
+}
+
+test "a record in an unknown format stays until a person gives it up"
+    with Console = FakeStdout.new() {
+  var board = after_power_cut()
+  board.forge_byte(0, 2)
+  before = board
+  for _ in 0..2 {
+    expect carry_on(edit board, good_boot) fails :unknown_format(2)
+  }
+
+  expect write_and_pause(edit board, Image { version: 6 }) fails AlreadySaved {}
+  expect board == before
+
+  give_up(edit board)
+  expect write_and_pause(edit board, Image { version: 6 }) succeeds
+}
+
 // The tests below take a board through any events, and check a rule at each one.
 
 // Few fuses and versions, so that events often meet.
