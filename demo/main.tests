@@ -489,3 +489,33 @@ test "no tool writes to the slot that the latest boot ran" (events: List<Event>)
     }
   }
 }
+
+type Offset = Int where 0 <= it < 60
+type Spoiling = change(Offset, u8) | forge(Offset, u8) | cut(Offset) | replace(List<u8>)
+
+test "a boot leaves no record that can't be resumed, except a newer one" (
+  spoiling: Spoiling,
+  boot: Boot,
+  is_storage_full: Bool,
+) with Console = FakeStdout.new() {
+  var board = any_first_board()
+  board.is_storage_full = is_storage_full
+  match spoiling {
+    :change(at, byte) => board.stored[at] = byte
+    :forge(at, byte) => board.forge_byte(at, byte)
+    :cut(size) => board.stored.truncate(size)
+    :replace(bytes) => board.stored = bytes
+  }
+
+  before = board
+  failure = run(edit board, :boot(boot))
+  if before.saved() is :unreadable(reason) {
+    expect failure == "{reason}" and board.row == before.row
+  }
+
+  if before.saved() is :unreadable(:unknown_format(_)) {
+    expect board.stored == before.stored
+  } else {
+    expect board.saved() is not :unreadable(_)
+  }
+}
