@@ -166,8 +166,9 @@ lose a part-burned update. Resume at each boot. While anything is saved, refuse 
 write nothing.
 
 If `resume` fails, there's no update to end. A record in an unknown format may be a newer firmware's, so
-keep it unless you mean to give that update up. Otherwise report it, erase it, and start a new update from
-the row as it reads. That can repair a half-burned row, but knows none of the old reads.
+report it at each boot, and keep it until a person gives it up. Report a damaged record or another board's
+once, and erase it. A new update from the row as it reads can then repair a half-burned row, but knows none
+of the old reads.
 
 ### If an ended update's record is left behind
 Nothing in a record says that its update ended, so it resumes as it was when it was saved, and has to be

@@ -163,7 +163,12 @@ fn carry_on(edit board: Board, report: BootReport) {
   }
 
   board.running = report.slot
-  resumed = Update.resume(board.stored, board.serial, board.read_fuses())
+  resumed = Update.resume(board.stored, board.serial, board.read_fuses()) catch e {
+    // A record in an unknown format may be a newer firmware's, so only a person gives that up.
+    if e is not :unknown_format(_) { board.erase_record() }
+    fail e
+  }
+
   Console.print("  booted slot {report.slot.name}: {resumed.message()}")
   match take resumed {
     :nothing_saved => {}
