@@ -257,6 +257,28 @@ test "a fuse that never takes leaves the update saved" with Console = FakeStdout
   expect board.saved() == :part_burned(5)
 }
 
+test "a bad boot with full storage fails as a bad boot" with Console = FakeStdout.new() {
+  var board = after_power_cut()
+  board.is_storage_full = true
+  expect carry_on(edit board, bad_boot) fails :unhealthy
+  expect board.saved() == :part_burned(5)
+}
+
+test "a stray fuse that only an earlier read showed is left to a person"
+    with Console = FakeStdout.new() {
+  var board = after_power_cut()
+  board.forge_byte(22, 0x02)  // An earlier read showed fuse 9.
+  expect carry_on(edit board, good_boot) fails :fuse_cleared
+  expect board.row == row_of(0x17) and board.saved() == :part_burned(5)
+}
+
+test "each tool burns a whole row of weak fuses" with Console = FakeStdout.new() {
+  var board = Board { row: at_version(0), weak_fuses: u128.max_value }
+  start_with(each(Tool.all), edit board, Image { version: 128 })
+  carry_on(edit board, BootReport { ..good_boot, version: 128 })
+  expect board.row == at_version(128) and board.stored.is_empty()
+}
+
 test "a bad read in mid-burn leaves the update saved" with Console = FakeStdout.new() {
   var board = paused_board()
   board.misread_fuses = U128 { low: 0x01 }
