@@ -38,9 +38,9 @@ The owner has decided the earlier ones, and the answers are under "Decided by th
   abandoned. If the row then reads back wrong, or can't be read, the tool gets a failure that says so.
 - **An update may repair a damaged row,** with the same confirmation as any other update.
 - **We believe any read that shows a fuse burned,** even a read that's refused. One read that wrongly
-  shows a fuse burned therefore blocks every later plan of that update, and the tool has to end it and
-  start another. If that fuse is past the target, `finish` fails too, even when its own row reads as the
-  target.
+  shows a fuse burned therefore blocks every later plan of that update, so it has to be ended, by a
+  person if rule 15 applies, and another started. If that fuse is past the target, `finish` fails too,
+  even when its own row reads as the target.
 - **The tool keeps to one update at a time,** since updates don't know about each other. If a second one
   overwrites the spare slot with a lower version, the first still gives its mask, and burning that locks
   out both images.

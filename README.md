@@ -116,7 +116,7 @@ board's serial number is a `U128`.
 | `update.save(serial)` | Returns the 64-byte record for you to store. The update goes on. |
 | `update.pause(serial, record => store(record))` | Calls your function to store the record, and returns `:paused`, so that you can exit. If your function fails, it returns `:not_stored(update, failure)`, with the update as it was. |
 | `Update.resume(stored, serial, row)` | Returns `:nothing_saved`, `:update(update)` or `:part_burned(part)`, each with a `message()`. It fails with `:damaged(why)`, `:unknown_format(number)` or `:other_board(serial)`. Give it a fresh read, which never stops it. |
-| `part.record_written()`, `part.record_boot(report)`, `part.why_unconfirmed()`, `part.plan_burn(row)` | Work as an `Update`'s do. A refusal gives back the `PartBurned`. |
+| `part.record_written()`, `part.record_boot(report)`, `part.why_unconfirmed()`, `part.plan_burn(row)` | Work as an `Update`'s do. A refusal gives back the `PartBurned`. Read "Which slot to write" before you write the image again. |
 | `part.finish(read_back)` | Works as `burn.finish` does, at any time, with no mask or confirmation. |
 
 A resumed update has its target and spare slot, knows whether the image was written, and knows every fuse
@@ -264,6 +264,12 @@ The rules about an update carry across a restart only if it resumes from a recor
   the first in the order that NOTES.md lists.
 - No call panics, unless the function that you pass to `pause` does.
 
+**The demo's tools,** on its simulated board
+- No image is written to the slot that the board has as running, and `carry_on` always sets that to the
+  slot in its boot report. That it's right after the other tools' trial boots is only tested.
+- No driver call is made while a lower fuse reads as unburned.
+- If an update resumes, `carry_on` only succeeds after a healthy boot of that update's slot and target.
+
 ## What the compiler checks
 It rejects a program that drops an update without burning, abandoning or pausing it, abandons one that's
 part-burned or whose mask is out, makes or alters an `Update`, a `Burn` or a `PartBurned` other than by
@@ -275,7 +281,9 @@ fields, so that someone has to look at it.
 ## What's only tested
 - The words of each message, and how a driver call is shown.
 - That the check is the same CRC-32 as zlib's, and as the one described above.
-- The demo.
+- The rest of the demo, such as when its tools keep a record, erase it or refuse to start, and that only a
+  person gives up a burn that can still reach its target. Its tests draw boots, bad fuses, bad reads, full
+  storage, power cuts and spoiled records.
 
 tests/ also compares rows, masks, driver calls and whole updates, restarts included, with plain models.
 

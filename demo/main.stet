@@ -1,7 +1,7 @@
 // Update tools for a simulated board. To write one that runs on another machine, start from
 // `install`, or from `install_by_calls` to use the fuse driver. For one that runs on the board,
 // start from `write_and_pause`, `carry_on` and `give_up`.
-import fuses { BootReport, Burn, Misburn, PartBurned, Refusal, Row, Slot, Update }
+import fuses { BootReport, Burn, Misburn, PartBurned, Refusal, Resumed, Row, Slot, Update }
 import u128 { U128 }
 
 data Image { version: Int, is_healthy: Bool = true }
@@ -84,7 +84,7 @@ fn start_and_write(edit board: Board, image: Image) -> Update {
 
   var update = Update.start(board.read_fuses(), image.version, board.running)
 
-  // After a fallback the spare slot is the default, which an image that's untried mustn't be.
+  // After a fallback the spare slot is still the default, and an untried image mustn't be.
   board.default_slot = board.running
   board.write_image(update.spare, image)
   update.record_written()
@@ -205,7 +205,7 @@ fn carry_on(edit board: Board, report: BootReport) {
             keep_for_next_boot(edit board, refused)
           }
 
-          // Even if every fuse took, the boot was bad.
+          // A bad boot is a failure, even if every fuse took.
           fail reason
         }
       }
@@ -214,7 +214,7 @@ fn carry_on(edit board: Board, report: BootReport) {
 }
 
 // If an update is saved, the boot was of its image, and was healthy.
-spec fn is_good_boot(report: BootReport, resumed: fuses.Resumed) -> Bool {
+spec fn is_good_boot(report: BootReport, resumed: Resumed) -> Bool {
   match resumed {
     :nothing_saved => true
     :update(update) => report
@@ -266,7 +266,7 @@ fn burn_and_finish(edit board: Board, take burn: Burn, new_slot: Slot) {
     burn.replan(board.read_fuses()) catch e { refusal = e }  // The mask is then zero.
   }
 
-  // Finish with the read that decides to, since another one might differ.
+  // Decide and finish from the same read, since a second one might differ.
   row = burn.row
   if not is_settled(row, burn.target) {
     let_go(burn)
