@@ -22,6 +22,8 @@ pub fn calls_for(mask: U128) -> List<DriverCall> {
   var calls = List<DriverCall>()
   for fuse in 0..fuse_count {
     invariant every call in calls { call.first_fuse + call.count <= fuse }
+
+    // The calls so far burn just the mask's fuses below this one.
     invariant every i in 0..128 { any_burns(calls, i) == (i < fuse and has_fuse(mask, i)) }
     invariant if fuse > 0 and is_in_mask(mask, fuse - 1) {
       calls.last() is some(last) and last.first_fuse + last.count == fuse

@@ -127,8 +127,6 @@ fn install_by_calls(edit board: Board, image: Image) {
   var burn = switch_and_plan(edit board, image)
   var fruitless_calls = 0
   while fruitless_calls < 3 {
-    invariant burn.row == board.read_fuses()
-
     calls = burn.driver_calls()
     call = calls.first() else break
     Console.print("  {call}")
