@@ -104,8 +104,15 @@ test "driver calls get as far as the first dead fuse, and into no later word" (
   }
 }
 
-fn paused_board() -> Board {
+// A healthy version 3 is in slot a, which is running and is the default.
+fn healthy_board() -> Board {
   var board = Board { row: version_3 }
+  board.images[:a] = Image { version: 3 }
+  board
+}
+
+fn paused_board() -> Board {
+  var board = healthy_board()
   write_and_pause(edit board, Image { version: 5 })
   board
 }
@@ -321,7 +328,6 @@ fn start_with(tool: Tool, edit board: Board, image: Image) {
 test "after a fallback, the next update goes in the slot that didn't boot"
     with Console = FakeStdout.new() {
   var board = after_power_cut()
-  board.images[:a] = Image { version: 3 }
   expect carry_on(edit board, old_boot) fails :wrong_slot
   expect board.saved() == :part_burned(5)
 
@@ -372,6 +378,22 @@ test "a record in an unknown format stays until a person gives it up"
 
   give_up(edit board)
   expect write_and_pause(edit board, Image { version: 6 }) succeeds
+}
+
+// Version 5 booted unhealthy in slot b, and was abandoned.
+fn after_bad_update() -> Board {
+  var board = paused_board()
+  expect carry_on(edit board, bad_boot) fails :unhealthy
+  board
+}
+
+test "after a bad update, no tool overwrites the healthy image" with Console = FakeStdout.new() {
+  before = after_bad_update()
+  var board = copy before
+  failure = run(edit board, :start(each(Tool.all), 6))
+  expect board.images.get(:a) == Image { version: 3 } and board.default_slot == :a
+  expect board.row == version_3 and board.stored.is_empty() and board == before
+  expect failure == "the running image isn't healthy, so boot the other slot, or start anyway"
 }
 
 // The tests below take a board through any events, and check a rule at each one.
