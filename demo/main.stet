@@ -1,6 +1,7 @@
 // Update tools for a simulated board. To write one that runs on another machine, start from
 // `install`, or from `install_by_calls` to use the fuse driver. For one that runs on the board,
-// start from `write_and_pause`, `carry_on` and `give_up`.
+// start from `write_and_pause`, `carry_on` and `give_up`. Only pass `start_anyway` when a person
+// asks for it, since that update may overwrite the only healthy image.
 import fuses { BootReport, Burn, Misburn, PartBurned, Refusal, Resumed, Row, Slot, Update }
 import u128 { U128 }
 
@@ -9,6 +10,7 @@ data Image { version: Int, is_healthy: Bool = true }
 type Board {
   row: Row,
   running: Slot = :a,  // The slot that the latest boot ran.
+  is_running_healthy: Bool = true,  // What that boot reported. It's no part of the record.
   default_slot: Slot = :a,  // The boot loader tries this first, but may fall back to the other.
   weak_fuses: U128 = u128.zero,  // These only take the second time that they're burned.
   dead_fuses: U128 = u128.zero,  // These never take.
@@ -36,8 +38,11 @@ AlreadySaved is Shown {
 
 fn Board.read_fuses(self) -> Row { Row { bits: @row.bits.bit_and(@misread_fuses.bit_not()) } }
 
-fn Board.write_image(edit self, slot: Slot, image: Image) {
+fn Board.write_image(edit self, slot: Slot, image: Image, start_anyway: Bool) {
   proved require slot != @running
+
+  // The other slot may then hold the only healthy image, which only a person may put at risk.
+  proved require @is_running_healthy or start_anyway
 
   @images[slot] = image
 }
@@ -46,7 +51,11 @@ fn Board.write_image(edit self, slot: Slot, image: Image) {
 fn Board.try_spare(edit self) -> BootReport {
   slot = @running.other()
   image = @images.get(slot) else panic("the spare slot is written before it's booted")
-  if image.is_healthy { @running = slot }
+  if image.is_healthy {
+    @running = slot
+    @is_running_healthy = true
+  }
+
   BootReport { slot, version: image.version, is_healthy: image.is_healthy }
 }
 
@@ -79,21 +88,21 @@ fn Board.has_record(self) -> Bool {
 
 // Even a tool that never saves has to look for a record, since its image and its burn would replace
 // that update's.
-fn start_and_write(edit board: Board, image: Image) -> Update {
+fn start_and_write(edit board: Board, image: Image, start_anyway: Bool) -> Update {
   if board.has_record() { fail AlreadySaved {} }
 
   var update = Update.start(board.read_fuses(), image.version, board.running)
 
   // After a fallback the spare slot is still the default, and an untried image mustn't be.
   board.default_slot = board.running
-  board.write_image(update.spare, image)
+  board.write_image(update.spare, image, start_anyway)
   update.record_written()
   update
 }
 
 // Writes the image, boots it, and makes its slot the default if it's healthy.
-fn switch_and_plan(edit board: Board, image: Image) -> Burn {
-  var update = start_and_write(edit board, image)
+fn switch_and_plan(edit board: Board, image: Image, start_anyway: Bool) -> Burn {
+  var update = start_and_write(edit board, image, start_anyway)
   update.record_boot(board.try_spare())
 
   new_slot = update.spare
@@ -110,8 +119,12 @@ fn switch_and_plan(edit board: Board, image: Image) -> Burn {
   burn
 }
 
-fn install(edit board: Board, image: Image) {
-  var burn = switch_and_plan(edit board, image)
+fn install(edit board: Board, image: Image, start_anyway: Bool = false) {
+  claim if not ((old board).is_running_healthy or start_anyway) {
+    fails and identical(board, old board)
+  }
+
+  var burn = switch_and_plan(edit board, image, start_anyway)
   for _ in 0..3 {
     if burn.mask == u128.zero { break }
     Console.print("  burning 0x{burn.mask.hex(1)}")
@@ -123,8 +136,12 @@ fn install(edit board: Board, image: Image) {
 }
 
 // Makes only the first call of each plan, since the later ones assume that all of its fuses took.
-fn install_by_calls(edit board: Board, image: Image) {
-  var burn = switch_and_plan(edit board, image)
+fn install_by_calls(edit board: Board, image: Image, start_anyway: Bool = false) {
+  claim if not ((old board).is_running_healthy or start_anyway) {
+    fails and identical(board, old board)
+  }
+
+  var burn = switch_and_plan(edit board, image, start_anyway)
   var fruitless_calls = 0
   while fruitless_calls < 3 {
     calls = burn.driver_calls()
@@ -141,8 +158,12 @@ fn install_by_calls(edit board: Board, image: Image) {
 }
 
 // Writes the image, and lets go of the update so that the tool can exit and the board can reboot.
-fn write_and_pause(edit board: Board, image: Image) {
-  update = start_and_write(edit board, image)
+fn write_and_pause(edit board: Board, image: Image, start_anyway: Bool = false) {
+  claim if not ((old board).is_running_healthy or start_anyway) {
+    fails and identical(board, old board)
+  }
+
+  update = start_and_write(edit board, image, start_anyway)
   serial = board.serial
   match update.pause(serial, record => board.store(record)) {
     :paused => Console.print("  paused")
@@ -155,12 +176,13 @@ fn write_and_pause(edit board: Board, image: Image) {
 
 // Runs after every boot.
 fn carry_on(edit board: Board, report: BootReport) {
-  claim board.running == report.slot
+  claim board.running == report.slot and board.is_running_healthy == report.is_healthy
   claim if succeeds {
     any Update.resume returned resumed { is_good_boot(report, resumed) }
   }
 
   board.running = report.slot
+  board.is_running_healthy = report.is_healthy
   resumed = Update.resume(board.stored, board.serial, board.read_fuses()) catch e {
     // A record in an unknown format may be a newer firmware's, so only a person gives that up.
     if e is not :unknown_format(_) { board.erase_record() }

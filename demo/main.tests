@@ -317,11 +317,11 @@ test "blank storage doesn't stop an update" with Console = FakeStdout.new() {
 
 type Tool = on_board | by_mask | by_calls
 
-fn start_with(tool: Tool, edit board: Board, image: Image) {
+fn start_with(tool: Tool, edit board: Board, image: Image, start_anyway: Bool = false) {
   match tool {
-    :on_board => write_and_pause(edit board, image)
-    :by_mask => install(edit board, image)
-    :by_calls => install_by_calls(edit board, image)
+    :on_board => write_and_pause(edit board, image, start_anyway)
+    :by_mask => install(edit board, image, start_anyway)
+    :by_calls => install_by_calls(edit board, image, start_anyway)
   }
 }
 
@@ -390,7 +390,7 @@ fn after_bad_update() -> Board {
 test "after a bad update, no tool overwrites the healthy image" with Console = FakeStdout.new() {
   before = after_bad_update()
   var board = copy before
-  failure = run(edit board, :start(each(Tool.all), 6))
+  failure = run(edit board, :start(Start { tool: each(Tool.all), target: 6 }))
   expect board.images.get(:a) == Image { version: 3 } and board.default_slot == :a
   expect board.row == version_3 and board.stored.is_empty() and board == before
   expect failure == "the running image isn't healthy, so boot the other slot, or start anyway"
@@ -404,7 +404,9 @@ type Target = Int where 4 <= it <= 8
 
 type Boot = good | unhealthy | old_slot | wrong_image
 type Trouble = full_storage | power_cut | weak(Fuse) | dead(Fuse) | misread(Fuse) | stray(Fuse)
-type Action = boot(Boot) | start(Tool, Target) | give_up
+type Action = boot(Boot) | start(Start) | give_up
+
+data Start { tool: Tool, target: Target, is_healthy: Bool = true, anyway: Bool = false }
 
 // The troubles last for that one action, except that a stray fuse stays burned.
 data Event { action: Action, troubles: List<Trouble> } where troubles.size <= 2
@@ -448,7 +450,8 @@ fn run(edit board: Board, action: Action) -> Text? {
   {
     match action {
       :boot(boot) => carry_on(edit board, board.report_of(boot))
-      :start(tool, version) => start_with(tool, edit board, Image { version })
+      :start(Start { tool, target, is_healthy, anyway }) =>
+        start_with(tool, edit board, Image { version: target, is_healthy }, anyway)
       :give_up => give_up(edit board)
     }
   } catch e {
@@ -508,7 +511,7 @@ test "an update starts only if nothing is saved" (events: List<Event>, tool: Too
     var next = copy board
     next.suffer([])
     before = next
-    failure = run(edit next, :start(tool, 8))
+    failure = run(edit next, :start(Start { tool, target: 8 }))
     if before.saved() is :nothing {
       expect failure is none
     } else {
@@ -527,9 +530,37 @@ test "no tool writes to the slot that the latest boot ran" (events: List<Event>)
     _ = run(edit board, event.action)
     expect not board.images.has(booted)
 
-    // These tools boot the image that they write.
-    if event.action is :start(:by_mask | :by_calls, _) and not board.images.is_empty() {
+    if event.action is :start(start) and start.boots_healthy() and not board.images.is_empty() {
       booted = booted.other()
+    }
+  }
+}
+
+// The tools on another machine boot the image that they write, and fall back if it's unhealthy.
+fn Start.boots_healthy(self) -> Bool { @tool is not :on_board and @is_healthy }
+
+test "only a person has an image written while the running one is unhealthy" (events: List<Event>)
+    with Console = FakeStdout.new() {
+  var board = any_first_board(), is_healthy = true
+  for event in events {
+    board.suffer(event.troubles)
+    if event.action is :boot(boot) { is_healthy = board.report_of(boot).is_healthy }
+    board.images.clear()  // Any image that's there afterward was written by this event.
+    before = board
+    _ = run(edit board, event.action)
+    :start(start) = event.action else {
+      expect board.images.is_empty()
+      continue
+    }
+
+    may_start = before.saved() is :nothing
+      and (is_healthy or start.anyway)
+      and before.read_fuses().can_reach(start.target)
+    if may_start {
+      expect board.images.keys() == [before.running.other()]
+      if start.boots_healthy() { is_healthy = true }
+    } else {
+      expect board == before
     }
   }
 }
