@@ -1,12 +1,7 @@
 # Notes
 
 ## Open questions
-- **Should a tool start an update while an unhealthy image is running?** If slot b boots unhealthy, and its
-  update is abandoned, rule 16 sends the next image to slot a, which holds the only healthy one. The tools
-  do that, and README.md says to boot the healthy slot first. Refusing instead would leave no way to update
-  a board whose only image is unhealthy.
-
-The owner has decided the earlier ones, and the answers are under "Decided by the owner".
+None. The owner has decided the earlier ones, and the answers are under "Decided by the owner".
 
 ## Rules that must always hold
 1. A row reads as version n exactly when its lowest n fuses are burned and no others. Any other row
@@ -29,6 +24,7 @@ The owner has decided the earlier ones, and the answers are under "Decided by th
 15. Only a person can give up a saved, part-burned update that can still reach its target.
 16. No tool writes an image to the slot that's running.
 17. No driver call is made while a lower fuse of the mask reads as unburned.
+18. Only a person can have an image written while the running one is unhealthy.
 
 ## Decided by the owner
 - **An update outlives its tool,** as a record of 64 bytes. The record keeps the target, the spare slot,
@@ -48,6 +44,8 @@ The owner has decided the earlier ones, and the answers are under "Decided by th
 - **Blank storage means that nothing is saved,** even if a record was there before.
 - **A burn takes no boot reports.** Only pausing and resuming asks for a new one.
 - **An old or forged record is believed,** within the limits that README.md gives.
+- **No tool starts an update while the running image is unhealthy,** unless a person says to start that
+  one update anyway. That's allowed because a board may have no healthy image that it can still boot.
 
 ## Other rules
 - Fuses are numbered from 0, so the lowest gap is from 0 to 126.
@@ -76,4 +74,5 @@ The owner has decided the earlier ones, and the answers are under "Decided by th
   earlier read showed a fuse past it, each boot fails as `fuse_cleared` until a person gives up.
 - If a fuse hasn't taken after three burns in one boot, the on-board tool fails as `wrong_row`.
 - If a bad boot also has full storage, the on-board tool fails with what was wrong with the boot.
-- Before a tool writes an image, it makes the running slot the default.
+- Before a tool writes an image, it makes the running slot the default, even if it's unhealthy.
+- The running image's health is whatever its latest boot reported, even a boot of an unexpected version.

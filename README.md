@@ -23,6 +23,7 @@ fn main() {
   Console.print("{board.read_fuses().decode()}")  // intact(3)
 
   // `running` is the slot that the latest boot ran, which may not be the default one.
+  // If that boot was unhealthy, don't start unless a person says to.
   var update = Update.start(board.read_fuses(), 5, running: :a)
 
   // Write the new image to update.spare, boot it, and pass on what the board says.
@@ -126,10 +127,25 @@ that the record doesn't. It then stays part-burned, and can't be abandoned.
 
 ### Which slot to write
 **Never write an image to the slot that's running.** It may hold the only image that boots.
-- Give `Update.start` the slot that the latest boot ran. After a fallback, that isn't the default slot. If
-  that boot was unhealthy, boot the healthy slot first, or the update will overwrite it.
+- Give `Update.start` the slot that the latest boot ran. After a fallback, that isn't the default slot.
 - A resumed update's `spare` is the slot that was spare when it started. Once the new image has booted,
   **`spare` is the running slot.** So before you write the image again, check that `spare` isn't running.
+
+### When to refuse to start
+`Update.start` only checks the target, so your tool has to check the rest. Give the first of these reasons
+that applies, and change nothing:
+1. **Anything is saved.** That has to end or be given up first.
+2. **The running image's latest boot was unhealthy,** so the other slot may hold the only healthy image.
+   Give both ways out: boot the other slot, or start anyway.
+3. The target is too low or too high.
+
+Keep the running image's health apart from the record, since it counts whatever was stored at that boot,
+and giving up doesn't change it. A later healthy boot of either slot does. If a tool on another machine tries
+an unhealthy image, the board falls back, and the running image is as healthy or unhealthy as it was.
+
+A board may have no healthy image that it can still boot. So let a person start one update anyway, as
+`start_anyway` does in each of the demo's tools. It gets past the second reason alone, and writes to the slot
+that isn't running. **Starting anyway may overwrite the only healthy image.**
 
 ### When to save
 A power cut loses whatever happened since the last record that you stored. So save:
@@ -162,8 +178,7 @@ if `finish` does. A new update can then repair the row.
 ### When to erase
 Erase the record **after** `finish` or `abandon`, even if `finish` failed, and before you start another
 update. To erase it, leave no bytes, or only 0x00, or only 0xFF. If you erase it first, a power cut can
-lose a part-burned update. Resume at each boot. While anything is saved, refuse to start an update, and
-write nothing.
+lose a part-burned update. Resume at each boot.
 
 If `resume` fails, there's no update to end. A record in an unknown format may be a newer firmware's, so
 report it at each boot, and keep it until a person gives it up. Report a damaged record or another board's
@@ -265,8 +280,11 @@ The rules about an update carry across a restart only if it resumes from a recor
 - No call panics, unless the function that you pass to `pause` does.
 
 **The demo's tools,** on its simulated board
-- No image is written to the slot that the board has as running, and `carry_on` always sets that to the
-  slot in its boot report. That it's right after the other tools' trial boots is only tested.
+- No image is written to the slot that the board has as running.
+- While the board has its running image as unhealthy, each of the three tools fails and changes nothing,
+  unless it's told to start anyway.
+- `carry_on` always sets the running slot and its health from its boot report. That they're right after the
+  other tools' trial boots, and after giving up, is only tested.
 - No driver call is made while a lower fuse reads as unburned.
 - If an update resumes, `carry_on` only succeeds after a healthy boot of that update's slot and target.
 
@@ -281,9 +299,9 @@ fields, so that someone has to look at it.
 ## What's only tested
 - The words of each message, and how a driver call is shown.
 - That the check is the same CRC-32 as zlib's, and as the one described above.
-- The rest of the demo, such as when its tools keep a record, erase it or refuse to start, and that only a
-  person gives up a burn that can still reach its target. Its tests draw boots, bad fuses, bad reads, full
-  storage, power cuts and spoiled records.
+- The rest of the demo, such as when its tools keep a record or erase it, when an update does start, which
+  reason a refusal gives, and that only a person gives up a burn that can still reach its target. Its tests
+  draw boots, unhealthy images, bad fuses, bad reads, full storage, power cuts and spoiled records.
 
 tests/ also compares rows, masks, driver calls and whole updates, restarts included, with plain models.
 

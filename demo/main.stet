@@ -36,6 +36,14 @@ AlreadySaved is Shown {
   }
 }
 
+type RunningUnhealthy {}
+
+RunningUnhealthy is Shown {
+  fn text(self) -> Text {
+    "the running image isn't healthy, so boot the other slot, or start anyway"
+  }
+}
+
 fn Board.read_fuses(self) -> Row { Row { bits: @row.bits.bit_and(@misread_fuses.bit_not()) } }
 
 fn Board.write_image(edit self, slot: Slot, image: Image, start_anyway: Bool) {
@@ -90,6 +98,7 @@ fn Board.has_record(self) -> Bool {
 // that update's.
 fn start_and_write(edit board: Board, image: Image, start_anyway: Bool) -> Update {
   if board.has_record() { fail AlreadySaved {} }
+  if not (board.is_running_healthy or start_anyway) { fail RunningUnhealthy {} }
 
   var update = Update.start(board.read_fuses(), image.version, board.running)
 

@@ -222,11 +222,20 @@ fn Board.saved(self) -> Saved {
   saved
 }
 
-// Returns the masks that a good boot burns. It has to reach the version and erase the record.
-fn burns_of_good_boot(take board: Board, version: fuses.Version = 5) -> List<Text> {
+// Returns the masks that a good boot burns. It has to reach the version, erase the record and leave
+// its slot as the default.
+fn burns_of_good_boot(
+  take board: Board,
+  version: fuses.Version = 5,
+  slot: Slot = :b,
+) -> List<Text> {
   var stdout = FakeStdout.new()
-  with Console = edit stdout { carry_on(edit board, BootReport { ..good_boot, version }) }
+  with Console = edit stdout {
+    carry_on(edit board, BootReport { ..good_boot, slot, version })
+  }
+
   expect board.row.decode() == :intact(version) and board.stored.is_empty()
+  expect board.default_slot == slot
   stdout.out.utf8_lossy().lines().filter_map(line => line.strip_prefix("  burning "))
 }
 
@@ -396,6 +405,113 @@ test "after a bad update, no tool overwrites the healthy image" with Console = F
   expect failure == "the running image isn't healthy, so boot the other slot, or start anyway"
 }
 
+fn expect_refused_as_unhealthy(before: Board, version: Int) {
+  var board = copy before
+  for tool in Tool.all {
+    expect start_with(tool, edit board, Image { version }) fails RunningUnhealthy {}
+    expect board == before
+  }
+}
+
+test "a healthy boot of either slot lifts the refusal" with Console = FakeStdout.new() {
+  var board = after_bad_update()
+  (boot, spare) = each((old_boot, Slot.b), (good_boot, Slot.a))
+  carry_on(edit board, boot)
+  write_and_pause(edit board, Image { version: 6 })
+  expect board.images.get(spare) == Image { version: 6 }
+  expect board.images.get(boot.slot) == Image { version: boot.version }
+  expect burns_of_good_boot(board, 6, spare) == ["0x38"]
+}
+
+test "a person can start anyway, for that one update" with Console = FakeStdout.new() {
+  var board = after_bad_update()
+  write_and_pause(edit board, Image { version: 6 }, start_anyway: true)
+  expect board.images.get(:a) == Image { version: 6 } and board.default_slot == :b
+  expect burns_of_good_boot(board, 6, :a) == ["0x38"]
+
+  expect carry_on(edit board, BootReport {
+    slot: :a,
+    version: 6,
+    is_healthy: false,
+  }) fails :unhealthy
+
+  expect board.row == version_3 and board.stored.is_empty() and board.default_slot == :b
+  expect_refused_as_unhealthy(board, 7)
+}
+
+test "an unhealthy boot with nothing saved stops the next update" with Console = FakeStdout.new() {
+  var board = paused_board()
+  carry_on(edit board, good_boot)
+  var stdout = FakeStdout.new()
+  with Console = edit stdout {
+    carry_on(edit board, bad_boot)
+    expect_refused_as_unhealthy(board, 6)
+    install_by_calls(edit board, Image { version: 6 }, start_anyway: true)
+  }
+
+  expect stdout.out.utf8_lossy().lines()
+    == ["  booted slot b: no update is saved", "  burn 1 fuse from fuse 5"]
+  expect board.images.get(:a) == Image { version: 6 }
+
+  start_with(each(Tool.all), edit board, Image { version: 7 })
+  expect board.images.get(:b) == Image { version: 7 }
+}
+
+test "a saved update is reported first, then an unhealthy image, then a bad target"
+    with Console = FakeStdout.new() {
+  var board = after_power_cut()
+  expect carry_on(edit board, bad_boot) fails :unhealthy
+  tool = each(Tool.all)
+  expect start_with(tool, edit board, Image { version: 6 }, each(false, true)) fails AlreadySaved {}
+
+  expect give_up(edit board) fails :wrong_row(row_of(0x17))
+  expect board.default_slot == :b
+  for version in [2, 6, 129] { expect_refused_as_unhealthy(board, version) }
+
+  before = board
+  expect start_with(tool, edit board, Image { version: 2 }, true) fails :too_low(2, 5)
+  expect start_with(tool, edit board, Image { version: 129 }, true) fails :too_high(129)
+  expect board == before
+}
+
+test "an unhealthy boot counts even if the record can't be resumed"
+    with Console = FakeStdout.new() {
+  var board = paused_board()
+  match each(0..3) {
+    0 => board.stored.truncate(10)
+    1 => board.serial = U128 { low: 8 }
+    else => board.forge_byte(0, 2)
+  }
+
+  expect carry_on(edit board, bad_boot) fails fuses.BadRecord(_)
+  give_up(edit board)
+  expect_refused_as_unhealthy(board, 6)
+}
+
+test "falling back to a healthy image causes no refusal" with Console = FakeStdout.new() {
+  var board = healthy_board()
+  tool = each(Tool.by_mask, Tool.by_calls)
+  expect start_with(tool, edit board, Image { version: 5, is_healthy: false }) fails :unhealthy
+  expect board.running == :a
+
+  var stdout = FakeStdout.new()
+  with Console = edit stdout { install(edit board, Image { version: 6 }) }
+  expect stdout.out.utf8_lossy().lines() == ["  burning 0x38"]
+  expect board.images.get(:b) == Image { version: 6 }
+}
+
+test "falling back to an unhealthy image leaves the refusal" with Console = FakeStdout.new() {
+  var board = after_bad_update()
+  tool = each(Tool.by_mask, Tool.by_calls)
+  expect start_with(
+    tool,
+    edit board,
+    Image { version: 6, is_healthy: false },
+    true,
+  ) fails :unhealthy
+  expect_refused_as_unhealthy(board, 7)
+}
+
 // The tests below take a board through any events, and check a rule at each one.
 
 // Few fuses and versions, so that events often meet.
@@ -501,7 +617,7 @@ test "only a person gives up a burn that can still reach its target" (events: Li
   }
 }
 
-test "an update starts only if nothing is saved" (events: List<Event>, tool: Tool)
+test "an update starts only if nothing is saved" (events: List<Event>, tool: Tool, anyway: Bool)
     with Console = FakeStdout.new() {
   var board = any_first_board()
   for event in events {
@@ -511,11 +627,13 @@ test "an update starts only if nothing is saved" (events: List<Event>, tool: Too
     var next = copy board
     next.suffer([])
     before = next
-    failure = run(edit next, :start(Start { tool, target: 8 }))
-    if before.saved() is :nothing {
+    failure = run(edit next, :start(Start { tool, target: 8, anyway }))
+    if before.saved() is not :nothing {
+      expect failure == "{AlreadySaved {}}" and next == before
+    } else if before.is_running_healthy or anyway {
       expect failure is none
     } else {
-      expect failure is not none and next == before
+      expect failure == "{RunningUnhealthy {}}" and next == before
     }
   }
 }
