@@ -512,6 +512,29 @@ test "falling back to an unhealthy image leaves the refusal" with Console = Fake
   expect_refused_as_unhealthy(board, 7)
 }
 
+// Version 5 booted healthy in slot b, but there was no room to save its mask.
+fn after_full_storage() -> Board {
+  var board = paused_board()
+  board.is_storage_full = true
+  expect carry_on(edit board, good_boot) fails StorageFull {}
+  board.is_storage_full = false
+  board
+}
+
+test "an update that's abandoned after a healthy boot doesn't stay the default"
+    with Console = FakeStdout.new() {
+  var board = after_full_storage()
+  expect burns_of_good_boot(board) == ["0x18"]
+
+  match each(0..3) {
+    0 => expect carry_on(edit board, bad_boot) fails :unhealthy
+    1 => expect carry_on(edit board, old_boot) fails :wrong_slot
+    else => give_up(edit board)
+  }
+
+  expect board.row == version_3 and board.stored.is_empty() and board.default_slot == :a
+}
+
 // The tests below take a board through any events, and check a rule at each one.
 
 // Few fuses and versions, so that events often meet.
