@@ -129,6 +129,7 @@ fn switch_and_plan(edit board: Board, image: Image, start_anyway: Bool) -> Burn 
 }
 
 fn install(edit board: Board, image: Image, start_anyway: Bool = false) {
+  claim no_abandoned_slot_is(board.default_slot)
   claim if not ((old board).is_running_healthy or start_anyway) {
     fails and identical(board, old board)
   }
@@ -146,6 +147,7 @@ fn install(edit board: Board, image: Image, start_anyway: Bool = false) {
 
 // Makes only the first call of each plan, since the later ones assume that all of its fuses took.
 fn install_by_calls(edit board: Board, image: Image, start_anyway: Bool = false) {
+  claim no_abandoned_slot_is(board.default_slot)
   claim if not ((old board).is_running_healthy or start_anyway) {
     fails and identical(board, old board)
   }
@@ -168,6 +170,7 @@ fn install_by_calls(edit board: Board, image: Image, start_anyway: Bool = false)
 
 // Writes the image, and lets go of the update so that the tool can exit and the board can reboot.
 fn write_and_pause(edit board: Board, image: Image, start_anyway: Bool = false) {
+  claim no_abandoned_slot_is(board.default_slot)
   claim if not ((old board).is_running_healthy or start_anyway) {
     fails and identical(board, old board)
   }
@@ -185,6 +188,7 @@ fn write_and_pause(edit board: Board, image: Image, start_anyway: Bool = false) 
 
 // Runs after every boot.
 fn carry_on(edit board: Board, report: BootReport) {
+  claim no_abandoned_slot_is(board.default_slot)
   claim board.running == report.slot and board.is_running_healthy == report.is_healthy
   claim if succeeds {
     any Update.resume returned resumed { is_good_boot(report, resumed) }
@@ -251,6 +255,11 @@ spec fn is_good_boot(report: BootReport, resumed: Resumed) -> Bool {
     :part_burned(part) => report
       == BootReport { slot: part.spare, version: part.target, is_healthy: true }
   }
+}
+
+// No update that this call abandoned was written to the slot.
+spec fn no_abandoned_slot_is(slot: Slot) -> Bool {
+  every Update.abandon(update) returned _ { update.spare != slot }
 }
 
 // No later boot could do better, since the row reads as the target or can't reach it. Until then,
@@ -320,6 +329,8 @@ fn let_go(take burn: Burn) {
 // Only runs when a person asks for it. It always erases what's stored, and then fails if it
 // finished a burn that had gone wrong.
 fn give_up(edit board: Board) {
+  claim no_abandoned_slot_is(board.default_slot)
+
   resumed = Update.resume(board.stored, board.serial, board.read_fuses()) catch e {
     board.erase_record()
     return Console.print("  erased what couldn't be resumed: {e}")

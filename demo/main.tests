@@ -706,6 +706,28 @@ test "only a person has an image written while the running one is unhealthy" (ev
   }
 }
 
+test "an abandoned update's slot is never left as the default" (events: List<Event>)
+    with Console = FakeStdout.new() {
+  var board = each(any_first_board(), after_full_storage())
+  for event in events {
+    board.suffer(event.troubles)
+    before = board
+    failure = run(edit board, event.action)
+    if not board.stored.is_empty() { continue }
+
+    if event.action is :start(_) {
+      // A tool wrote an image, but couldn't save its update, or fell back from it.
+      is_abandoned = failure is not none and board != before and board.running == before.running
+      if is_abandoned { expect board.default_slot == before.running }
+    } else if before.saved() is :ordinary(_) and (event.action is :give_up or failure is not none) {
+      expect board.default_slot == before.report_of(:old_slot).slot
+    } else if event.action is not :boot(:good) {
+      // A part-burned update isn't abandoned, so ending one leaves the default alone.
+      expect board.default_slot == before.default_slot
+    }
+  }
+}
+
 type Offset = Int where 0 <= it < 60
 type Spoiling = change(Offset, u8) | forge(Offset, u8) | cut(Offset) | replace(List<u8>)
 
