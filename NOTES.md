@@ -1,7 +1,13 @@
 # Notes
 
 ## Open questions
-None. The owner has decided the earlier ones, and the answers are under "Decided by the owner".
+- **Should the next update spare the slot that an abandoned one went back to?** If slot b booted healthy and
+  its update is then abandoned, slot a is the default, but b is running and healthy. So until the board boots
+  a, the next update is written over a, and makes b the default again. The tools do that, by rule 16.
+- **Should erasing a record that can't be resumed change the default?** Its update's slot may be the default.
+  The tools leave it, since they can't tell which slot that was, or whether fuses were burned for it.
+
+The owner has decided the earlier ones, and the answers are under "Decided by the owner".
 
 ## Rules that must always hold
 1. A row reads as version n exactly when its lowest n fuses are burned and no others. Any other row
@@ -25,6 +31,7 @@ None. The owner has decided the earlier ones, and the answers are under "Decided
 16. No tool writes an image to the slot that's running.
 17. No driver call is made while a lower fuse of the mask reads as unburned.
 18. Only a person can have an image written while the running one is unhealthy.
+19. An abandoned update's slot is never left as the default.
 
 ## Decided by the owner
 - **An update outlives its tool,** as a record of 64 bytes. The record keeps the target, the spare slot,
@@ -46,6 +53,8 @@ None. The owner has decided the earlier ones, and the answers are under "Decided
 - **An old or forged record is believed,** within the limits that README.md gives.
 - **No tool starts an update while the running image is unhealthy,** unless a person says to start that
   one update anyway. That's allowed because a board may have no healthy image that it can still boot.
+- **Abandoning an update makes the other slot the default,** even if that one is unhealthy. Finishing a
+  part-burned update, or giving it up, isn't abandoning it.
 
 ## Other rules
 - Fuses are numbered from 0, so the lowest gap is from 0 to 126.

@@ -39,6 +39,7 @@ fn main() {
       burn.finish(board.read_fuses())
     }
     :refused(refused, reason) => {
+      // Make the old slot the default, if it no longer is.
       refused.abandon()
       fail reason
     }
@@ -175,6 +176,11 @@ So that no board is stuck for good, let a person give up, as the demo's `give_up
 ordinary update or finishes a part-burned one, reports how that went, and erases whatever is stored. It fails
 if `finish` does. A new update can then repair the row.
 
+**Whenever an update is abandoned, by a tool or by a person, make the slot that it wasn't written to the
+default,** before you erase the record. Its own slot may have become the default at an earlier boot that was
+healthy but had full storage. A part-burned update is never abandoned, so finishing one or giving it up
+doesn't put the default back. The old image may no longer boot.
+
 ### When to erase
 Erase the record **after** `finish` or `abandon`, even if `finish` failed, and before you start another
 update. To erase it, leave no bytes, or only 0x00, or only 0xFF. If you erase it first, a power cut can
@@ -285,6 +291,8 @@ The rules about an update carry across a restart only if it resumes from a recor
   unless it's told to start anyway.
 - `carry_on` always sets the running slot and its health from its boot report. That they're right after the
   other tools' trial boots, and after giving up, is only tested.
+- When a tool or `give_up` abandons an update, it ends with the other slot as the default. Erasing a record
+  that can't be resumed doesn't count as abandoning.
 - No driver call is made while a lower fuse reads as unburned.
 - If an update resumes, `carry_on` only succeeds after a healthy boot of that update's slot and target.
 

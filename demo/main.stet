@@ -109,6 +109,13 @@ fn start_and_write(edit board: Board, image: Image, start_anyway: Bool) -> Updat
   update
 }
 
+// The update's slot may be the default by now, if it booted healthy once. Call this before erasing
+// the record, or a power cut could leave it so.
+fn abandon(edit board: Board, take update: Update) {
+  board.default_slot = update.spare.other()
+  update.abandon()
+}
+
 // Writes the image, boots it, and makes its slot the default if it's healthy.
 fn switch_and_plan(edit board: Board, image: Image, start_anyway: Bool) -> Burn {
   var update = start_and_write(edit board, image, start_anyway)
@@ -118,7 +125,7 @@ fn switch_and_plan(edit board: Board, image: Image, start_anyway: Bool) -> Burn 
   burn = match update.plan_burn(board.read_fuses()) {
     :ready(planned) => planned
     :refused(refused, reason) => {
-      refused.abandon()
+      abandon(edit board, refused)
       fail reason
     }
   }
@@ -180,7 +187,7 @@ fn write_and_pause(edit board: Board, image: Image, start_anyway: Bool = false) 
   match update.pause(serial, record => board.store(record)) {
     :paused => Console.print("  paused")
     :not_stored(kept, reason) => {
-      kept.abandon()
+      abandon(edit board, kept)
       fail reason
     }
   }
@@ -211,7 +218,7 @@ fn carry_on(edit board: Board, report: BootReport) {
       match update.plan_burn(board.read_fuses()) {
         :ready(burn) => burn_and_finish(edit board, burn, report.slot)
         :refused(refused, reason) => {
-          refused.abandon()
+          abandon(edit board, refused)
           board.erase_record()
           fail reason
         }
@@ -339,7 +346,7 @@ fn give_up(edit board: Board) {
   outcome = match take resumed {
     :nothing_saved => "no update is saved"
     :update(update) => {
-      update.abandon()
+      abandon(edit board, update)
       "abandoned the update"
     }
     :part_burned(part) => {
