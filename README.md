@@ -1,6 +1,6 @@
 # fuses
 A package for update tools whose board keeps its firmware's security version in a row of 128 one-time
-fuses. Version n means that the lowest n fuses are burned. The package decodes a row, follows an
+fuses, numbered from 0. Version n means that the lowest n fuses are burned. The package decodes a row, follows an
 update, and hands back the burn, as a mask or as calls to the fuse driver, once the new slot has booted and
 reported healthy. An update can be saved, and resumed after a reboot or a power cut. Your tool does all the
 talking to the board.
@@ -123,19 +123,20 @@ board's serial number is a `U128`.
 
 A resumed update has its target and spare slot, knows whether the image was written, and knows every fuse
 that was read as burned. It has no boot report, so it needs a new healthy one before any mask. It's
-part-burned if its mask had ever been handed out when it was saved, or if the fresh read has a burned fuse
-that the record doesn't. It then stays part-burned, and can't be abandoned.
+part-burned if its mask had ever been handed out when it was saved, even a mask of zero, or if the fresh read
+has a burned fuse that the record doesn't. It then stays part-burned, and can't be abandoned.
 
 ### Which slot to write
 **Never write an image to the slot that's running.** It may hold the only image that boots.
 - Give `Update.start` the slot that the latest boot ran. After a fallback, that isn't the default slot.
+  An update always goes to the other one, even just after another update was abandoned.
 - A resumed update's `spare` is the slot that was spare when it started. Once the new image has booted,
   **`spare` is the running slot.** So before you write the image again, check that `spare` isn't running.
 
 ### When to refuse to start
 `Update.start` only checks the target, so your tool has to check the rest. Give the first of these reasons
 that applies, and change nothing:
-1. **Anything is saved.** That has to end or be given up first.
+1. **Anything is saved.** That has to end or be given up first, even if your own tool never saves.
 2. **The running image's latest boot was unhealthy,** so the other slot may hold the only healthy image.
    Give both ways out: boot the other slot, or start anyway.
 3. The target is too low or too high.
@@ -188,7 +189,8 @@ lose a part-burned update. Resume at each boot.
 
 If `resume` fails, there's no update to end. A record in an unknown format may be a newer firmware's, so
 report it at each boot, and keep it until a person gives it up. Report a damaged record or another board's
-once, and erase it. A new update from the row as it reads can then repair a half-burned row, but knows none
+once, and erase it. Erasing a record that can't be resumed leaves the default alone.
+A new update from the row as it reads can then repair a half-burned row, but knows none
 of the old reads.
 
 ### If an ended update's record is left behind
@@ -317,7 +319,9 @@ tests/ also compares rows, masks, driver calls and whole updates, restarts inclu
 - The package has to trust the rows and the boot reports that you give it. It can't know of a fuse that
   no read has shown, or of a read that went to another update.
 - It only knows of the writes that you record, so a confirmation outlasts any other change to the spare
-  slot. Run one update at a time on each board, and abandon one whose write fails partway.
+  slot. Run one update at a time on each board, and abandon one whose write fails partway. If a second
+  update overwrites the spare slot with a lower version, the first still gives its mask, and burning that
+  locks out both images.
 - It can't see what your tool burns. A mask and a driver call are just numbers, so a copy from before a
   `replan` is out of date. Read `burn.mask` or `burn.driver_calls()` again each time.
 - A power cut during a driver call, or a fuse that doesn't take, can leave a gap. Planning again from a
