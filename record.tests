@@ -43,9 +43,12 @@ test "blank storage of any size is nothing saved" {
   expect Record.decode(blank, serial) is none
 }
 
-test "a mix of 0x00 and 0xff is damaged" {
+test "a mix of 0x00 and 0xff isn't blank, and is read as a record" {
   mixed = List.filled(32, u8(0x00)) + List.filled(32, u8(0xff))
   expect Record.decode(mixed, serial) fails :damaged(:failed_check)
+
+  passes_check = List.filled(4, u8(0xff)) + List.filled(56, u8(0x00)) + List.filled(4, u8(0xff))
+  expect Record.decode(passes_check, serial) fails :unknown_format(255)
 }
 
 test "any change to one byte fails the check, even in the emptiest record" {

@@ -640,8 +640,11 @@ test "only a person gives up a burn that can still reach its target" (events: Li
   }
 }
 
-test "an update starts only if nothing is saved" (events: List<Event>, tool: Tool, anyway: Bool)
-    with Console = FakeStdout.new() {
+test "an update starts exactly when nothing is saved, and the image is healthy or a person insists" (
+  events: List<Event>,
+  tool: Tool,
+  anyway: Bool,
+) with Console = FakeStdout.new() {
   var board = any_first_board()
   for event in events {
     board.suffer(event.troubles)

@@ -1,9 +1,9 @@
-// A burn as calls to the fuse driver. "Case n" is the ticket's, and a call is (first fuse, count).
+// A burn as calls to the fuse driver. A call is written as (first fuse, count).
 import fuses { BootReport, Burn, DriverCall, Row, Update }
 import ./plain { WornRow, at_version, burned_in, row_of, span }
 import ./tool { burn_of, part_burned, read, serial }
 
-test "asking for the calls changes nothing (case 1)" {
+test "asking for the calls changes nothing" {
   burn = planned(at_version(3), 5)
   stored = burn.save(serial)
   asked = [pairs(burn), pairs(burn)]
@@ -15,7 +15,7 @@ test "asking for the calls changes nothing (case 1)" {
   expect is_unchanged
 }
 
-test "the row is intact after each call (case 2)" {
+test "the row is intact after each call" {
   burn = planned(at_version(30), 70)
   var row = burn.row, readings = List<fuses.Reading>()
   for call in burn.driver_calls() {
@@ -27,7 +27,6 @@ test "the row is intact after each call (case 2)" {
   expect readings == [:intact(32), :intact(64), :intact(70)]
 }
 
-// Cases 2 to 5.
 test calls_between {
   30, 70   => [(30, 2), (32, 32), (64, 6)]
   0, 128   => [(0, 32), (32, 32), (64, 32), (96, 32)]
@@ -38,7 +37,7 @@ test calls_between {
   128, 128 => []
 }
 
-test "after planning again, the calls are for what's left (case 6)" {
+test "after planning again, the calls are for what's left" {
   var burn = planned(at_version(30), 70)
   from_40 = replanned(edit burn, at_version(40))
   from_70 = replanned(edit burn, at_version(70))
@@ -46,7 +45,7 @@ test "after planning again, the calls are for what's left (case 6)" {
   expect from_40 == [(40, 24), (64, 6)] and from_70 == []
 }
 
-test "after a power cut between calls, the calls are for what's left (case 7)" {
+test "after a power cut between calls, the calls are for what's left" {
   lost = planned(at_version(30), 70)
   stored = lost.save(serial)
   calls = lost.driver_calls()

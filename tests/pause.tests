@@ -1,4 +1,4 @@
-// "Case n" is the ticket's.
+// Pausing an update, when its record is stored and when it can't be.
 import ./tool {
   burn_of, burning, confirmed, good_boot, ordinary, part_burned, read, record_of, resume, serial,
   written,
@@ -13,7 +13,7 @@ fn Storage.store(edit self, record: [u8]) {
   @bytes = copy record
 }
 
-test "an update that's paused for a reboot needs a good boot, and then burns (case 1)" {
+test "an update that's paused for a reboot needs a good boot, and then burns" {
   var storage = Storage {}
   :paused = written().pause(serial, record => storage.store(record)) else panic("it wasn't stored")
 
@@ -28,7 +28,7 @@ test "an update that's paused for a reboot needs a good boot, and then burns (ca
   expect found == (:b, 5, :not_booted) and mask == read(0x18).bits
 }
 
-test "a part-burned update is still part-burned after a new write and a pause (case 4)" {
+test "a part-burned update is still part-burned after a new write and a pause" {
   var part = part_burned(resume(record_of(written()), 0x0f)), storage = Storage {}
   part.record_written()
   :paused = part.pause(serial, record => storage.store(record)) else panic("it wasn't stored")
@@ -41,7 +41,7 @@ test "a paused burn comes back part-burned" {
   part_burned(resume(storage.bytes, 0x07)).finish(read(0x1f))
 }
 
-test "if storing fails, the tool is told, and its update is still confirmed (case 8)" {
+test "if storing fails, the tool is told, and its update is still confirmed" {
   var storage = Storage { is_full: true }
   pause = confirmed().pause(serial, record => storage.store(record))
   :not_stored(update, error) = take pause else panic("it was paused")

@@ -1,5 +1,5 @@
-// Saving and resuming. "Case n" is the ticket's, for an update of board 7 from version 3 in slot a
-// to version 5 in slot b.
+// Saving and resuming. Unless a test says otherwise, the update is of board 7, from version 3 in
+// slot a to version 5 in slot b.
 import fuses { BootReport, Burn, PartBurned, Refusal, Slot, Update }
 import u128 { U128 }
 import ./plain { at_version, with_check }
@@ -8,7 +8,7 @@ import ./tool {
   resume, serial, started, written,
 }
 
-test "a saved update goes on, and gets its mask (case 2)" {
+test "a saved update goes on, and gets its mask" {
   update = confirmed()
   _ = update.save(serial)
   burn = burn_of(update.plan_burn(read(0x07)))
@@ -18,12 +18,12 @@ test "a saved update goes on, and gets its mask (case 2)" {
   expect mask == read(0x18).bits
 }
 
-test "a confirmation isn't saved, and the resumed update can be abandoned (case 2)" {
+test "a confirmation isn't saved, and the resumed update can be abandoned" {
   expect record_of(confirmed()) == record_of(written())
   expect refusal_of(ordinary(resume(record_of(confirmed()), 0x07)), 0x07) == :not_booted
 }
 
-test "a boot doesn't confirm an update that was saved before its image was written (case 2)" {
+test "a boot doesn't confirm an update that was saved before its image was written" {
   var update = ordinary(resume(record_of(started()), 0x07))
   update.record_boot(good_boot)
   expect refusal_of(update, 0x07) == :not_written
@@ -54,7 +54,7 @@ test "a resumed burn has the same spare slot and target" {
   expect found == (spare, target)
 }
 
-test "an update whose mask was out is part-burned, and can be finished at once (case 5)" {
+test "an update whose mask was out is part-burned, and can be finished at once" {
   stored = record_of_burn([])
   part_burned(resume(stored, 0x1f)).finish(read(0x1f))
   expect part_burned(resume(stored, 0x07)).finish(read(0x07)) fails :wrong_row(read(0x07))
@@ -90,17 +90,17 @@ test "a row that can't reach the target still resumes, and counts as a read" {
   expect part_burned(resumed).finish(read(0x1f)) fails :stray_fuse(127)
 }
 
-test "a fuse that only a refused read showed is still known after resuming (case 6)" {
+test "a fuse that only a refused read showed is still known after resuming" {
   expect part_burned(resume(record_of_burn([0x21f]), 0x1f)).finish(read(0x1f)) fails :stray_fuse(9)
 }
 
-test "a fuse that only a refused read showed stops a plan after resuming (case 6)" {
+test "a fuse that only a refused read showed stops a plan after resuming" {
   var part = part_burned(resume(record_of_burn([0x21f]), 0x1f))
   part.record_boot(good_boot)
   expect refused(part, 0x1f, :fuse_cleared).finish(read(0x1f)) fails :stray_fuse(9)
 }
 
-test "after a power cut, a new good boot gets the mask for the missing fuses (case 3)" {
+test "after a power cut, a new good boot gets the mask for the missing fuses" {
   var part = refused(part_burned(resume(record_of_burn([]), 0x17)), 0x17, :not_booted)
   part.record_boot(BootReport { ..good_boot, slot: :a })
   part = refused(part, 0x17, :wrong_slot)
@@ -134,7 +134,7 @@ test "a part-burned update needs its image written, and a boot since the latest 
   expect reasons == [:not_written, :not_booted, none, :not_booted, none]
 }
 
-test "a damaged record is refused, whatever the serial number (case 7)" {
+test "a damaged record is refused, whatever the serial number" {
   given = each(serial, U128 { low: 8 })
   stored = copy record_of(written())[..]
   for at in 0..64 {
@@ -147,18 +147,18 @@ test "a damaged record is refused, whatever the serial number (case 7)" {
   expect message(stored + [0], given) fails :damaged(:wrong_size(65))
 }
 
-test "another board's record is refused (case 7)" {
+test "another board's record is refused" {
   given = each(U128 { low: 8 }, U128 { high: 1 << 63, low: 7 })
   expect message(record_of(written()), given) fails :other_board(serial)
 }
 
-test "an unknown format is refused (case 7)" {
+test "an unknown format is refused" {
   var body = copy record_of(written())[..60]
   body[0] = 2
   expect message(with_check(body), serial) fails :unknown_format(2)
 }
 
-test "blank storage is nothing saved (case 7)" {
+test "blank storage is nothing saved" {
   blank = each(List<u8>(), List.filled(64, u8(0x00)), List.filled(64, u8(0xff)))
   expect message(blank, serial) == "no update is saved"
 }
