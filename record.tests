@@ -1,6 +1,6 @@
 // The record's bytes. Firmware in the field has written these, so the samples must never change.
 import codec
-import ./tests/plain { at_version, with_check }
+import ./tests/plain { at_version, forged }
 
 const serial = U128 { low: 7 }
 
@@ -12,6 +12,8 @@ const written = Record {
   is_part_burned: false,
   seen: Row { bits: U128 { low: 0x07 } },
 }
+
+const sample = written.encode()
 
 // The checks in these two samples came from zlib.
 test "a record has the bytes that README.md gives" {
@@ -81,22 +83,25 @@ test "a record that's cut short or padded is damaged" {
 
 test "an unknown format comes before what the record holds, and whose it is" {
   number = each(u8(0), u8(2), u8(0xff))
-  expect Record.decode(forged([(0, number), (2, 129)]), u128.zero) fails :unknown_format(number)
+  bytes = forged(sample, [(0, number), (2, 129)])
+  expect Record.decode(bytes, u128.zero) fails :unknown_format(number)
 }
 
 test "impossible contents come before whose record it is" {
   change = each((1, u8(0)), (1, u8('c')), (2, u8(129)), (2, u8(255)), (3, u8(2)), (4, u8(2)))
-  expect Record.decode(forged([change]), each(serial, u128.zero)) fails :damaged(:impossible)
+  bytes = forged(sample, [change])
+  expect Record.decode(bytes, each(serial, u128.zero)) fails :damaged(:impossible)
 }
 
 test "the padding has to be zero" {
-  expect Record.decode(forged([(each(37..60), 1)]), serial) fails :damaged(:impossible)
+  expect Record.decode(forged(sample, [(each(37..60), 1)]), serial) fails :damaged(:impossible)
 }
 
 test "a record can't be part-burned with no image and no burned fuse" {
-  expect Record.decode(forged([(3, 0), (4, 1), (21, 0)]), serial) fails :damaged(:impossible)
-  expect Record.decode(forged([(3, 0), (4, 1)]), serial) is not none
-  expect Record.decode(forged([(4, 1), (21, 0)]), serial) is not none
+  neither = forged(sample, [(3, 0), (4, 1), (21, 0)])
+  expect Record.decode(neither, serial) fails :damaged(:impossible)
+  expect Record.decode(forged(sample, [(3, 0), (4, 1)]), serial) is not none
+  expect Record.decode(forged(sample, [(4, 1), (21, 0)]), serial) is not none
 }
 
 test "a record may have fuses past its target" {
@@ -107,11 +112,4 @@ test "a record may have fuses past its target" {
 test "every bit of the serial number counts" {
   other = serial.bit_xor(U128 { low: 1 }.shl(each(0..128)))
   expect Record.decode(written.encode(), other) fails :other_board(serial)
-}
-
-// Returns the bytes of `written` with some of them changed, and a correct check.
-fn forged(changes: [(Int, u8)]) -> List<u8> {
-  var body = copy written.encode()[..60]
-  for (at, byte) in changes { body[at] = byte }
-  with_check(body)
 }

@@ -1,5 +1,5 @@
 import system { FakeLog, FakeStdout }
-import /tests/plain { at_version, with_check }
+import /tests/plain { at_version, forged, row_of_bits }
 import /tests/tool { burning, end }
 
 test "the demo burns for the good images, and for no others" {
@@ -151,17 +151,15 @@ test "if every fuse took before the power cut, any boot finishes, but a bad one 
     expect carry_on(edit board, old_boot) fails :wrong_slot
   }
 
-  expect board.row == row_of(0x1f) and board.stored.is_empty()
+  expect board.row == row_of_bits(0x1f) and board.stored.is_empty()
 }
 
 test "a failure to finish comes before a bad boot" with Console = FakeStdout.new() {
   var board = after_power_cut(0x1f)
-  board.forge_byte(22, 0x02)  // An earlier read showed fuse 9.
+  board.stored = forged(board.stored, [(22, 0x02)])  // An earlier read showed fuse 9.
   expect carry_on(edit board, each(good_boot, bad_boot, old_boot)) fails :stray_fuse(9)
   expect board.stored.is_empty()
 }
-
-fn row_of(bits: u64) -> Row { Row { bits: U128 { low: bits } } }
 
 // The burn from version 3 to version 5 stopped with the row at `bits`.
 fn after_power_cut(bits: u64 = 0x17) -> Board {
@@ -170,14 +168,8 @@ fn after_power_cut(bits: u64 = 0x17) -> Board {
   board.weak_fuses = U128 { low: 0x1f & ~bits }
   carry_on(edit board, good_boot)
   board.loses_power_in_burn = false
-  expect board.row == row_of(bits) and board.default_slot == :b
+  expect board.row == row_of_bits(bits) and board.default_slot == :b
   board
-}
-
-// Gives the record a new byte, and a check that's right for it.
-fn Board.forge_byte(edit self, at: Int, byte: u8) {
-  @stored[at] = byte
-  @stored = with_check(@stored[..60])
 }
 
 fn printed_by_giving_up(take board: Board) -> Text {
@@ -195,7 +187,7 @@ test "giving up erases whatever is stored, and says how that went" with Console 
     == "finished the update, whose fuses had all taken"
 
   var newer = after_power_cut()
-  newer.forge_byte(0, 2)
+  newer.stored = forged(newer.stored, [(0, 2)])
   expect printed_by_giving_up(newer)
     == "erased what couldn't be resumed: the record has the unknown format 2"
 }
@@ -203,8 +195,8 @@ test "giving up erases whatever is stored, and says how that went" with Console 
 test "giving up a half-burned update fails with the row that it leaves"
     with Console = FakeStdout.new() {
   var board = after_power_cut()
-  expect give_up(edit board) fails :wrong_row(row_of(0x17))
-  expect board.row == row_of(0x17) and board.stored.is_empty()
+  expect give_up(edit board) fails :wrong_row(row_of_bits(0x17))
+  expect board.row == row_of_bits(0x17) and board.stored.is_empty()
 }
 
 type Saved = nothing | ordinary(Int) | part_burned(Int) | unreadable(fuses.BadRecord)
@@ -243,16 +235,16 @@ test "a half-burned update outlasts a bad boot, full storage and a bad read"
     with Console = FakeStdout.new() {
   var board = after_power_cut()
   expect carry_on(edit board, bad_boot) fails :unhealthy
-  expect board.row == row_of(0x17) and board.saved() == :part_burned(5)
+  expect board.row == row_of_bits(0x17) and board.saved() == :part_burned(5)
 
   board.is_storage_full = true
   expect carry_on(edit board, good_boot) fails StorageFull {}
-  expect board.row == row_of(0x17) and board.saved() == :part_burned(5)
+  expect board.row == row_of_bits(0x17) and board.saved() == :part_burned(5)
 
   board.is_storage_full = false
   board.misread_fuses = U128 { low: 0x01 }
   expect carry_on(edit board, good_boot) fails :fuse_cleared
-  expect board.row == row_of(0x17) and board.saved() == :part_burned(5)
+  expect board.row == row_of_bits(0x17) and board.saved() == :part_burned(5)
 
   board.misread_fuses = u128.zero
   expect burns_of_good_boot(board) == ["0x8"]
@@ -260,16 +252,17 @@ test "a half-burned update outlasts a bad boot, full storage and a bad read"
 
 test "a row that can't reach the target ends the update" with Console = FakeStdout.new() {
   var board = after_power_cut()
-  board.row = row_of(0x217)
+  overshot = row_of_bits(0x217)
+  board.row = overshot
   board.is_storage_full = each(false, true)
-  expect carry_on(edit board, each(good_boot, bad_boot, old_boot)) fails :wrong_row(row_of(0x217))
-  expect board.row == row_of(0x217) and board.stored.is_empty()
+  expect carry_on(edit board, each(good_boot, bad_boot, old_boot)) fails :wrong_row(overshot)
+  expect board.row == overshot and board.stored.is_empty()
 }
 
 test "a fuse that never takes leaves the update saved" with Console = FakeStdout.new() {
   var board = after_power_cut()
   board.dead_fuses = U128 { low: 1 << 3 }
-  expect carry_on(edit board, good_boot) fails :wrong_row(row_of(0x17))
+  expect carry_on(edit board, good_boot) fails :wrong_row(row_of_bits(0x17))
   expect board.saved() == :part_burned(5)
 }
 
@@ -283,9 +276,9 @@ test "a bad boot with full storage fails as a bad boot" with Console = FakeStdou
 test "a stray fuse that only an earlier read showed is left to a person"
     with Console = FakeStdout.new() {
   var board = after_power_cut()
-  board.forge_byte(22, 0x02)  // An earlier read showed fuse 9.
+  board.stored = forged(board.stored, [(22, 0x02)])  // An earlier read showed fuse 9.
   expect carry_on(edit board, good_boot) fails :fuse_cleared
-  expect board.row == row_of(0x17) and board.saved() == :part_burned(5)
+  expect board.row == row_of_bits(0x17) and board.saved() == :part_burned(5)
 }
 
 test "each tool burns a whole row of weak fuses" with Console = FakeStdout.new() {
@@ -307,8 +300,8 @@ test "a bad read in mid-burn leaves the update saved" with Console = FakeStdout.
 
 test "a fuse past the target in mid-burn ends the update" with Console = FakeStdout.new() {
   var board = paused_board()
-  board.row = row_of(0x207)
-  expect burn_and_finish(edit board, burning(), :b) fails :wrong_row(row_of(0x21f))
+  board.row = row_of_bits(0x207)
+  expect burn_and_finish(edit board, burning(), :b) fails :wrong_row(row_of_bits(0x21f))
   expect board.stored.is_empty()
 }
 
@@ -344,7 +337,7 @@ test "after a fallback, the next update goes in the slot that didn't boot"
   expect write_and_pause(edit board, Image { version: 6 }) fails AlreadySaved {}
   expect board == before
 
-  expect give_up(edit board) fails :wrong_row(row_of(0x17))
+  expect give_up(edit board) fails :wrong_row(row_of_bits(0x17))
   expect board.stored.is_empty()
 
   write_and_pause(edit board, Image { version: 6 })
@@ -376,7 +369,7 @@ test "another board's record is reported once" with Console = FakeStdout.new() {
 test "a record in an unknown format stays until a person gives it up"
     with Console = FakeStdout.new() {
   var board = after_power_cut()
-  board.forge_byte(0, 2)
+  board.stored = forged(board.stored, [(0, 2)])
   before = board
   for _ in 0..2 {
     expect carry_on(edit board, good_boot) fails :unknown_format(2)
@@ -464,7 +457,7 @@ test "a saved update is reported first, then an unhealthy image, then a bad targ
   tool = each(Tool.all)
   expect start_with(tool, edit board, Image { version: 6 }, each(false, true)) fails AlreadySaved {}
 
-  expect give_up(edit board) fails :wrong_row(row_of(0x17))
+  expect give_up(edit board) fails :wrong_row(row_of_bits(0x17))
   expect board.default_slot == :b
   for version in [2, 6, 129] { expect_refused_as_unhealthy(board, version) }
 
@@ -480,7 +473,7 @@ test "an unhealthy boot counts even if the record can't be resumed"
   match each(0..3) {
     0 => board.stored.truncate(10)
     1 => board.serial = U128 { low: 8 }
-    else => board.forge_byte(0, 2)
+    else => board.stored = forged(board.stored, [(0, 2)])
   }
 
   expect carry_on(edit board, bad_boot) fails fuses.BadRecord(_)
@@ -743,7 +736,7 @@ test "a boot leaves no record that can't be resumed, except a newer one" (
   board.is_storage_full = is_storage_full
   match spoiling {
     :change(at, byte) => board.stored[at] = byte
-    :forge(at, byte) => board.forge_byte(at, byte)
+    :forge(at, byte) => board.stored = forged(board.stored, [(at, byte)])
     :cut(size) => board.stored.truncate(size)
     :replace(bytes) => board.stored = bytes
   }

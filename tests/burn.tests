@@ -1,6 +1,6 @@
 import fuses { BootReport, Burn, Plan, Refusal, Row, Update }
 import u128 { U128 }
-import ./plain { WornRow, at_version, burned_in, row_of, span }
+import ./plain { WornRow, at_version, burned_in, row_of, row_of_bits, span }
 
 test "the mask from any version to any other is the fuses between them" {
   for from in 0..=128 {
@@ -117,7 +117,7 @@ test "a burn that overshot can't be planned again, and loses its mask" {
 
 test "a refused read leaves no mask with a fuse that it showed burned" {
   var burn = burn_of(plan(at_version(3), at_version(3), 6))
-  read_back = Row { bits: U128 { low: 0x20f } }
+  read_back = row_of_bits(0x20f)
   burn.replan(read_back) catch _ {}
   mask = burn.mask
   expect burn.finish(read_back) fails :wrong_row(read_back)

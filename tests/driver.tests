@@ -1,14 +1,14 @@
 // A burn as calls to the fuse driver. A call is written as (first fuse, count).
 import fuses { BootReport, Burn, DriverCall, Row, Update }
-import ./plain { WornRow, at_version, burned_in, row_of, span }
-import ./tool { burn_of, part_burned, read, serial }
+import ./plain { WornRow, at_version, burned_in, row_of, row_of_bits, span }
+import ./tool { burn_of, part_burned, serial }
 
 test "asking for the calls changes nothing" {
   burn = planned(at_version(3), 5)
   stored = burn.save(serial)
   asked = [pairs(burn), pairs(burn)]
   shown = burn.driver_calls().map(call => "{call}")
-  is_unchanged = burn.mask == read(0x18).bits and burn.save(serial) == stored
+  is_unchanged = burn.mask == row_of_bits(0x18).bits and burn.save(serial) == stored
   burn.finish(at_version(5))
   expect asked[0] == [(3, 2)] and asked[1] == [(3, 2)]
   expect shown == ["burn 2 fuses from fuse 3"]

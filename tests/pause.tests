@@ -1,7 +1,7 @@
 // Pausing an update, when its record is stored and when it can't be.
+import ./plain { row_of_bits }
 import ./tool {
-  burn_of, burning, confirmed, good_boot, ordinary, part_burned, read, record_of, resume, serial,
-  written,
+  burn_of, burning, confirmed, good_boot, ordinary, part_burned, record_of, resume, serial, written,
 }
 
 type StoreError = full
@@ -17,38 +17,38 @@ test "an update that's paused for a reboot needs a good boot, and then burns" {
   var storage = Storage {}
   :paused = written().pause(serial, record => storage.store(record)) else panic("it wasn't stored")
 
-  plan = ordinary(resume(storage.bytes, 0x07)).plan_burn(read(0x07))
+  plan = ordinary(resume(storage.bytes, 0x07)).plan_burn(row_of_bits(0x07))
   :refused(refused, reason) = take plan else panic("the plan wasn't refused")
   var update = take refused
   found = (update.spare, update.target, reason)
   update.record_boot(good_boot)
-  burn = burn_of(update.plan_burn(read(0x07)))
+  burn = burn_of(update.plan_burn(row_of_bits(0x07)))
   mask = burn.mask
-  burn.finish(read(0x1f))
-  expect found == (:b, 5, :not_booted) and mask == read(0x18).bits
+  burn.finish(row_of_bits(0x1f))
+  expect found == (:b, 5, :not_booted) and mask == row_of_bits(0x18).bits
 }
 
 test "a part-burned update is still part-burned after a new write and a pause" {
   var part = part_burned(resume(record_of(written()), 0x0f)), storage = Storage {}
   part.record_written()
   :paused = part.pause(serial, record => storage.store(record)) else panic("it wasn't stored")
-  part_burned(resume(storage.bytes, 0x0f)).finish(read(0x1f))
+  part_burned(resume(storage.bytes, 0x0f)).finish(row_of_bits(0x1f))
 }
 
 test "a paused burn comes back part-burned" {
   var storage = Storage {}
   :paused = burning().pause(serial, record => storage.store(record)) else panic("it wasn't stored")
-  part_burned(resume(storage.bytes, 0x07)).finish(read(0x1f))
+  part_burned(resume(storage.bytes, 0x07)).finish(row_of_bits(0x1f))
 }
 
 test "if storing fails, the tool is told, and its update is still confirmed" {
   var storage = Storage { is_full: true }
   pause = confirmed().pause(serial, record => storage.store(record))
   :not_stored(update, error) = take pause else panic("it was paused")
-  burn = burn_of(update.plan_burn(read(0x07)))
+  burn = burn_of(update.plan_burn(row_of_bits(0x07)))
   mask = burn.mask
-  burn.finish(read(0x1f))
-  expect error == :full and mask == read(0x18).bits
+  burn.finish(row_of_bits(0x1f))
+  expect error == :full and mask == row_of_bits(0x18).bits
 }
 
 test "if storing fails, a burn keeps its mask" {
@@ -56,8 +56,8 @@ test "if storing fails, a burn keeps its mask" {
   pause = burning().pause(serial, record => storage.store(record))
   :not_stored(burn, error) = take pause else panic("it was paused")
   mask = burn.mask
-  burn.finish(read(0x1f))
-  expect error == :full and mask == read(0x18).bits
+  burn.finish(row_of_bits(0x1f))
+  expect error == :full and mask == row_of_bits(0x18).bits
 }
 
 test "if storing fails, a part-burned update keeps its confirmation" {
@@ -66,6 +66,6 @@ test "if storing fails, a part-burned update keeps its confirmation" {
   pause = part.pause(serial, record => storage.store(record))
   :not_stored(kept, error) = take pause else panic("it was paused")
   refusal = kept.why_unconfirmed()
-  kept.finish(read(0x1f))
+  kept.finish(row_of_bits(0x1f))
   expect error == :full and refusal is none
 }

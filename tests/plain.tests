@@ -3,6 +3,7 @@
 import fuses { Row }
 import u128 { U128 }
 
+// Returns the row that has just the fuses at these positions burned.
 pub fn row_of(burned: [Int]) -> Row {
   var bits = U128 {}
   for position in burned {
@@ -15,6 +16,8 @@ pub fn row_of(burned: [Int]) -> Row {
 
   Row { bits }
 }
+
+pub fn row_of_bits(bits: u64) -> Row { Row { bits: U128 { low: bits } } }
 
 pub fn is_burned(bits: U128, position: Int) -> Bool {
   word = if position < 64 { bits.low } else { bits.high }
@@ -45,8 +48,15 @@ pub fn WornRow.row(self) -> Row {
   row_of(span(0, 128).filter(i => (i < @version) != @flipped.has(i)))
 }
 
+// Returns the record with each (offset, byte) changed, and a check that's right for it.
+pub fn forged(record: [u8], changes: [(Int, u8)]) -> List<u8> {
+  var body = copy record[..60]
+  for (at, byte) in changes { body[at] = byte }
+  with_check(body)
+}
+
 // Ends a record with its check, which is worked out a bit at a time, as README.md describes it.
-pub fn with_check(body: [u8]) -> List<u8> {
+fn with_check(body: [u8]) -> List<u8> {
   var register = u32(0xffff_ffff)
   for byte in body {
     register ^= u32(byte)

@@ -2,20 +2,20 @@
 // slot a to version 5 in slot b.
 import fuses { BootReport, Burn, PartBurned, Refusal, Slot, Update }
 import u128 { U128 }
-import ./plain { at_version, with_check }
+import ./plain { at_version, forged, row_of_bits }
 import ./tool {
-  burn_of, burning, confirmed, good_boot, ordinary, part_burned, read, record_of, refusal_of,
-  resume, serial, started, written,
+  burn_of, burning, confirmed, good_boot, ordinary, part_burned, record_of, refusal_of, resume,
+  serial, started, written,
 }
 
 test "a saved update goes on, and gets its mask" {
   update = confirmed()
   _ = update.save(serial)
-  burn = burn_of(update.plan_burn(read(0x07)))
+  burn = burn_of(update.plan_burn(row_of_bits(0x07)))
   _ = burn.save(serial)
   mask = burn.mask
-  burn.finish(read(0x1f))
-  expect mask == read(0x18).bits
+  burn.finish(row_of_bits(0x1f))
+  expect mask == row_of_bits(0x18).bits
 }
 
 test "a confirmation isn't saved, and the resumed update can be abandoned" {
@@ -32,7 +32,7 @@ test "a boot doesn't confirm an update that was saved before its image was writt
 test "a resumed update has the same spare slot and target" {
   (running, spare) = each((Slot.a, Slot.b), (Slot.b, Slot.a))
   target = each(0, 64, 128)
-  update = ordinary(resume(record_of(Update.start(read(0), target, running)), 0))
+  update = ordinary(resume(record_of(Update.start(row_of_bits(0), target, running)), 0))
   found = (update.spare, update.target)
   update.abandon()
   expect found == (spare, target)
@@ -41,10 +41,10 @@ test "a resumed update has the same spare slot and target" {
 test "a resumed burn has the same spare slot and target" {
   (running, spare) = each((Slot.a, Slot.b), (Slot.b, Slot.a))
   target = each(0, 64, 128)
-  var update = Update.start(read(0), target, running)
+  var update = Update.start(row_of_bits(0), target, running)
   update.record_written()
   update.record_boot(BootReport { slot: spare, version: target, is_healthy: true })
-  burn = burn_of(update.plan_burn(read(0)))
+  burn = burn_of(update.plan_burn(row_of_bits(0)))
   stored = burn.save(serial)
   burn.finish(at_version(target))
 
@@ -56,27 +56,28 @@ test "a resumed burn has the same spare slot and target" {
 
 test "an update whose mask was out is part-burned, and can be finished at once" {
   stored = record_of_burn([])
-  part_burned(resume(stored, 0x1f)).finish(read(0x1f))
-  expect part_burned(resume(stored, 0x07)).finish(read(0x07)) fails :wrong_row(read(0x07))
+  part_burned(resume(stored, 0x1f)).finish(row_of_bits(0x1f))
+  unburned = row_of_bits(0x07)
+  expect part_burned(resume(stored, 0x07)).finish(unburned) fails :wrong_row(unburned)
   expect part_burned(resume(stored, 0x1f)).finish(none) fails :not_read_back
 }
 
 test "a mask of zero, or one that was taken away, still makes an update part-burned" {
-  var update = Update.start(read(0x1f), 5, running: :a)
+  var update = Update.start(row_of_bits(0x1f), 5, running: :a)
   update.record_written()
   update.record_boot(good_boot)
-  burn = burn_of(update.plan_burn(read(0x1f)))
+  burn = burn_of(update.plan_burn(row_of_bits(0x1f)))
   stored = burn.save(serial)
-  burn.finish(read(0x1f))
-  part_burned(resume(stored, 0x1f)).finish(read(0x1f))
-  part_burned(resume(record_of_burn([0x03]), 0x07)).finish(read(0x1f))
+  burn.finish(row_of_bits(0x1f))
+  part_burned(resume(stored, 0x1f)).finish(row_of_bits(0x1f))
+  part_burned(resume(record_of_burn([0x03]), 0x07)).finish(row_of_bits(0x1f))
 }
 
 test "a new fuse makes an update part-burned, even one whose image wasn't written" {
   part = part_burned(resume(record_of(started()), each(0x0f, 0x10)))
   stored = part.save(serial)
-  part.finish(read(0x1f))
-  part_burned(resume(stored, 0x07)).finish(read(0x1f))
+  part.finish(row_of_bits(0x1f))
+  part_burned(resume(stored, 0x07)).finish(row_of_bits(0x1f))
 }
 
 test "a fresh read that only misses fuses leaves an ordinary update, which still knows them" {
@@ -87,17 +88,18 @@ test "a fresh read that only misses fuses leaves an ordinary update, which still
 
 test "a row that can't reach the target still resumes, and counts as a read" {
   resumed = Update.resume(record_of(written()), serial, at_version(128))
-  expect part_burned(resumed).finish(read(0x1f)) fails :stray_fuse(127)
+  expect part_burned(resumed).finish(row_of_bits(0x1f)) fails :stray_fuse(127)
 }
 
 test "a fuse that only a refused read showed is still known after resuming" {
-  expect part_burned(resume(record_of_burn([0x21f]), 0x1f)).finish(read(0x1f)) fails :stray_fuse(9)
+  part = part_burned(resume(record_of_burn([0x21f]), 0x1f))
+  expect part.finish(row_of_bits(0x1f)) fails :stray_fuse(9)
 }
 
 test "a fuse that only a refused read showed stops a plan after resuming" {
   var part = part_burned(resume(record_of_burn([0x21f]), 0x1f))
   part.record_boot(good_boot)
-  expect refused(part, 0x1f, :fuse_cleared).finish(read(0x1f)) fails :stray_fuse(9)
+  expect refused(part, 0x1f, :fuse_cleared).finish(row_of_bits(0x1f)) fails :stray_fuse(9)
 }
 
 test "after a power cut, a new good boot gets the mask for the missing fuses" {
@@ -107,16 +109,16 @@ test "after a power cut, a new good boot gets the mask for the missing fuses" {
   part.record_boot(good_boot)
   burn = planned(part, 0x17)
   mask = burn.mask
-  burn.finish(read(0x1f))
-  expect mask == read(0x08).bits
+  burn.finish(row_of_bits(0x1f))
+  expect mask == row_of_bits(0x08).bits
 }
 
 test "a part-burned update stays so through a refused plan, a new write and a save" {
   var part = refused(part_burned(resume(record_of(written()), 0x0f)), 0x0f, :not_booted)
   part.record_written()
   stored = part.save(serial)
-  part.finish(read(0x1f))
-  part_burned(resume(stored, each(0x07, 0x0f))).finish(read(0x1f))
+  part.finish(row_of_bits(0x1f))
+  part_burned(resume(stored, each(0x07, 0x0f))).finish(row_of_bits(0x1f))
 }
 
 test "a part-burned update needs its image written, and a boot since the latest write" {
@@ -130,7 +132,7 @@ test "a part-burned update needs its image written, and a boot since the latest 
     reasons.push(part.why_unconfirmed())
   }
 
-  part.finish(read(0x1f))
+  part.finish(row_of_bits(0x1f))
   expect reasons == [:not_written, :not_booted, none, :not_booted, none]
 }
 
@@ -153,9 +155,7 @@ test "another board's record is refused" {
 }
 
 test "an unknown format is refused" {
-  var body = copy record_of(written())[..60]
-  body[0] = 2
-  expect message(with_check(body), serial) fails :unknown_format(2)
+  expect message(forged(record_of(written()), [(0, 2)]), serial) fails :unknown_format(2)
 }
 
 test "blank storage is nothing saved" {
@@ -173,7 +173,7 @@ test "each kind of resumed update has its own message" {
 fn record_of_burn(reads: [u64]) -> [u8; 64] {
   var burn = burning()
   for bits in reads {
-    burn.replan(read(bits)) catch _ {}
+    burn.replan(row_of_bits(bits)) catch _ {}
   }
 
   stored = burn.save(serial)
@@ -182,18 +182,18 @@ fn record_of_burn(reads: [u64]) -> [u8; 64] {
 }
 
 fn planned(take part: PartBurned, bits: u64) -> Burn {
-  :ready(burn) = part.plan_burn(read(bits)) else panic("the plan was refused")
+  :ready(burn) = part.plan_burn(row_of_bits(bits)) else panic("the plan was refused")
   burn
 }
 
 fn refused(take part: PartBurned, bits: u64, expected: Refusal) -> PartBurned {
-  :refused(again, reason) = part.plan_burn(read(bits)) else panic("the plan wasn't refused")
+  :refused(again, reason) = part.plan_burn(row_of_bits(bits)) else panic("the plan wasn't refused")
   expect reason == expected
   again
 }
 
 fn message(stored: [u8], given: U128) -> Text {
-  resumed = Update.resume(stored, given, read(0x07))
+  resumed = Update.resume(stored, given, row_of_bits(0x07))
   text = resumed.message()
   tool.end(resumed)
   text

@@ -2,14 +2,13 @@
 // in slot a to version 5 in slot b.
 import fuses { BootReport, Burn, PartBurned, Plan, Refusal, Resumed, Row, Update }
 import u128 { U128 }
+import ./plain { row_of_bits }
 
 pub const serial = U128 { low: 7 }
 pub const good_boot = BootReport { slot: :b, version: 5, is_healthy: true }
 
-pub fn read(bits: u64) -> Row { Row { bits: U128 { low: bits } } }
-
 pub fn started() -> Update {
-  Update.start(read(0x07), 5, running: :a) catch e { panic("{e}") }
+  Update.start(row_of_bits(0x07), 5, running: :a) catch e { panic("{e}") }
 }
 
 pub fn written() -> Update {
@@ -24,7 +23,7 @@ pub fn confirmed() -> Update {
   update
 }
 
-pub fn burning() -> Burn { burn_of(confirmed().plan_burn(read(0x07))) }
+pub fn burning() -> Burn { burn_of(confirmed().plan_burn(row_of_bits(0x07))) }
 
 pub fn burn_of(take plan: Plan) -> Burn {
   match take plan {
@@ -38,7 +37,7 @@ pub fn burn_of(take plan: Plan) -> Burn {
 
 // Asks for a plan, and then ends the update.
 pub fn refusal_of(take update: Update, bits: u64) -> Refusal? {
-  match update.plan_burn(read(bits)) {
+  match update.plan_burn(row_of_bits(bits)) {
     :ready(burn) => {
       burn.finish(none) catch _ {}
       none
@@ -56,7 +55,9 @@ pub fn record_of(take update: Update) -> [u8; 64] {
   stored
 }
 
-pub fn resume(stored: [u8], bits: u64) -> Resumed { Update.resume(stored, serial, read(bits)) }
+pub fn resume(stored: [u8], bits: u64) -> Resumed {
+  Update.resume(stored, serial, row_of_bits(bits))
+}
 
 pub fn ordinary(take resumed: Resumed) -> Update {
   :update(update) = take resumed else panic("the update isn't an ordinary one")
