@@ -1,6 +1,6 @@
 import system { FakeLog, FakeStdout }
 import /tests/plain { at_version, forged, row_of_bits }
-import /tests/tool { burning, end }
+import /tests/tool { confirmed_burn, discard, good_boot, version_3 }
 
 test "the demo burns for the good images, and for no others" {
   var stdout = FakeStdout.new()
@@ -46,8 +46,6 @@ test "the demo burns for the good images, and for no others" {
   ]
 }
 
-const version_3 = Row { bits: U128 { low: 0b111 } }
-const good_boot = BootReport { slot: :b, version: 5, is_healthy: true }
 const bad_boot = BootReport { ..good_boot, is_healthy: false }
 const old_boot = BootReport { slot: :a, version: 3, is_healthy: true }
 
@@ -210,7 +208,7 @@ fn Board.saved(self) -> Saved {
     :part_burned(part) => :part_burned(part.target)
   }
 
-  end(resumed)
+  discard(resumed)
   saved
 }
 
@@ -291,7 +289,7 @@ test "each tool burns a whole row of weak fuses" with Console = FakeStdout.new()
 test "a bad read in mid-burn leaves the update saved" with Console = FakeStdout.new() {
   var board = paused_board()
   board.misread_fuses = U128 { low: 0x01 }
-  expect burn_and_finish(edit board, burning(), :b) fails :fuse_cleared
+  expect burn_and_finish(edit board, confirmed_burn(), :b) fails :fuse_cleared
   expect board.saved() == :part_burned(5)
 
   board.misread_fuses = u128.zero
@@ -301,7 +299,7 @@ test "a bad read in mid-burn leaves the update saved" with Console = FakeStdout.
 test "a fuse past the target in mid-burn ends the update" with Console = FakeStdout.new() {
   var board = paused_board()
   board.row = row_of_bits(0x207)
-  expect burn_and_finish(edit board, burning(), :b) fails :wrong_row(row_of_bits(0x21f))
+  expect burn_and_finish(edit board, confirmed_burn(), :b) fails :wrong_row(row_of_bits(0x21f))
   expect board.stored.is_empty()
 }
 

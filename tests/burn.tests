@@ -1,6 +1,7 @@
-import fuses { BootReport, Burn, Plan, Refusal, Row, Update }
+import fuses { Plan, Refusal, Row, Update }
 import u128 { U128 }
 import ./plain { WornRow, at_version, burned_in, row_of, row_of_bits, span }
+import ./tool { burn_after, burn_of, confirmed, confirmed_burn }
 
 test "the mask from any version to any other is the fuses between them" {
   for from in 0..=128 {
@@ -53,7 +54,7 @@ test "there's no mask if a burned fuse now reads as unburned" {
 test "a read that both lost a fuse and passed the target is refused for the lost fuse" {
   row = row_of([0, 1, 7])
   expect mask_of(plan(at_version(3), row, 5)) fails :fuse_cleared
-  expect replanned([row]) == ([], :fuse_cleared)
+  expect mask_and_refusal_after([row]) == ([], :fuse_cleared)
 }
 
 test "an unconfirmed update is refused for that, whatever is wrong with the row" {
@@ -76,11 +77,11 @@ test "a good read after one that missed a fuse gets the mask" {
 }
 
 test "a burn only succeeds if the row reads back as the target" {
-  burn_from_3_to_5().finish(at_version(5))
-  expect burn_from_3_to_5().finish(none) fails :not_read_back
+  confirmed_burn().finish(at_version(5))
+  expect confirmed_burn().finish(none) fails :not_read_back
 
   wrong = each(at_version(3), at_version(4), at_version(6), row_of([0, 1, 2, 4]))
-  expect burn_from_3_to_5().finish(wrong) fails :wrong_row(wrong)
+  expect confirmed_burn().finish(wrong) fails :wrong_row(wrong)
 }
 
 test "a burn fails if an earlier read showed a fuse past the target, though the last one misses it" {
@@ -108,15 +109,15 @@ test "after a partial burn, the new mask has only the fuses that didn't take" {
     (row_of([0, 1, 2, 4]), span(3, 4)),
     (at_version(5), span(5, 5)),
   )
-  expect replanned([read_back]) == (left, none)
+  expect mask_and_refusal_after([read_back]) == (left, none)
 }
 
 test "a burn that overshot can't be planned again, and loses its mask" {
-  expect replanned([row_of([0, 1, 2, 7])]) == ([], :too_low(5, 8))
+  expect mask_and_refusal_after([row_of([0, 1, 2, 7])]) == ([], :too_low(5, 8))
 }
 
 test "a refused read leaves no mask with a fuse that it showed burned" {
-  var burn = burn_of(plan(at_version(3), at_version(3), 6))
+  var burn = confirmed_burn(target: 6)
   read_back = row_of_bits(0x20f)
   burn.replan(read_back) catch _ {}
   mask = burn.mask
@@ -125,22 +126,17 @@ test "a refused read leaves no mask with a fuse that it showed burned" {
 }
 
 test "a fuse that took is never planned again, even if a later read misses it" {
-  expect replanned([at_version(4), at_version(3)]) == ([], :fuse_cleared)
+  expect mask_and_refusal_after([at_version(4), at_version(3)]) == ([], :fuse_cleared)
 }
 
 test "a fuse is never planned again, even if only a refused read showed it burned" {
   refused = each(row_of([0, 1, 2, 3, 9]), row_of([0, 1, 3]))
-  expect replanned([refused, at_version(3)]) == ([], :fuse_cleared)
+  expect mask_and_refusal_after([refused, at_version(3)]) == ([], :fuse_cleared)
 }
 
 test "a good read after one that missed a fuse brings the mask back" {
-  expect replanned([at_version(4), at_version(3), at_version(4)]) == ([4], :fuse_cleared)
-}
-
-fn confirmed(take update: Update) -> Update {
-  update.record_written()
-  update.record_boot(BootReport { slot: update.spare, version: update.target, is_healthy: true })
-  update
+  reads = [at_version(4), at_version(3), at_version(4)]
+  expect mask_and_refusal_after(reads) == ([4], :fuse_cleared)
 }
 
 fn plan(row_at_start: Row, row_now: Row, target: Int) -> Plan {
@@ -157,17 +153,6 @@ fn after_refusal(take update: Update, row: Row) -> Update {
   }
 }
 
-// If the plan was refused, this abandons the update and fails with the reason.
-fn burn_of(take plan: Plan) -> Burn {
-  match take plan {
-    :ready(burn) => burn
-    :refused(update, refusal) => {
-      update.abandon()
-      fail refusal
-    }
-  }
-}
-
 fn mask_of(take plan: Plan) -> U128 {
   burn = burn_of(plan)
   mask = burn.mask
@@ -178,20 +163,9 @@ fn mask_of(take plan: Plan) -> U128 {
 
 fn mask_for(row: Row, target: Int) -> U128 { mask_of(plan(row, row, target)) }
 
-fn burn_from_3_to_5() -> Burn { burn_of(plan(at_version(3), at_version(3), 5)) }
-
-fn burn_after(reads: [Row]) -> Burn {
-  var burn = burn_from_3_to_5()
-  for row in reads {
-    burn.replan(row) catch _ {}
-  }
-
-  burn
-}
-
 // Returns the mask after planning again from each read, and the last refusal if there was one.
-fn replanned(reads: [Row]) -> (List<Int>, Refusal?) {
-  var burn = burn_from_3_to_5(), refusal: Refusal? = none
+fn mask_and_refusal_after(reads: [Row]) -> (List<Int>, Refusal?) {
+  var burn = confirmed_burn(), refusal: Refusal? = none
   for row in reads {
     burn.replan(row) catch e { refusal = e }
   }

@@ -1,10 +1,10 @@
 // A burn as calls to the fuse driver. A call is written as (first fuse, count).
 import fuses { BootReport, Burn, DriverCall, Row, Update }
 import ./plain { WornRow, at_version, burned_in, row_of, row_of_bits, span }
-import ./tool { burn_of, part_burned, serial }
+import ./tool { confirmed_burn, part_burned, rest_of_burn, serial }
 
 test "asking for the calls changes nothing" {
-  burn = planned(at_version(3), 5)
+  burn = confirmed_burn(at_version(3), 5)
   stored = burn.save(serial)
   asked = [pairs(burn), pairs(burn)]
   shown = burn.driver_calls().map(call => "{call}")
@@ -16,7 +16,7 @@ test "asking for the calls changes nothing" {
 }
 
 test "the row is intact after each call" {
-  burn = planned(at_version(30), 70)
+  burn = confirmed_burn(at_version(30), 70)
   var row = burn.row, readings = List<fuses.Reading>()
   for call in burn.driver_calls() {
     row = after_call(row, call)
@@ -38,15 +38,15 @@ test calls_between {
 }
 
 test "after planning again, the calls are for what's left" {
-  var burn = planned(at_version(30), 70)
-  from_40 = replanned(edit burn, at_version(40))
-  from_70 = replanned(edit burn, at_version(70))
+  var burn = confirmed_burn(at_version(30), 70)
+  from_40 = calls_after_replan(edit burn, at_version(40))
+  from_70 = calls_after_replan(edit burn, at_version(70))
   burn.finish(at_version(70))
   expect from_40 == [(40, 24), (64, 6)] and from_70 == []
 }
 
 test "after a power cut between calls, the calls are for what's left" {
-  lost = planned(at_version(30), 70)
+  lost = confirmed_burn(at_version(30), 70)
   stored = lost.save(serial)
   calls = lost.driver_calls()
   lost.finish(none) catch _ {}  // A test can't drop an update as a power cut would.
@@ -55,41 +55,40 @@ test "after a power cut between calls, the calls are for what's left" {
 
   var part = part_burned(Update.resume(stored, serial, row))
   part.record_boot(BootReport { slot: :b, version: 70, is_healthy: true })
-  :ready(burn) = part.plan_burn(row) else panic("the plan was refused")
-  expect finish_by_calls(burn) == [(64, 6)]
+  expect finish_by_calls(rest_of_burn(part, row)) == [(64, 6)]
 }
 
 test "the calls for a damaged row pass over no burned fuse" {
-  expect finish_by_calls(planned(row_of([0, 2, 5]), 8)) == [(1, 1), (3, 2), (6, 2)]
-  expect finish_by_calls(planned(row_of(span(0, 30) + [40]), 70))
+  expect finish_by_calls(confirmed_burn(row_of([0, 2, 5]), 8)) == [(1, 1), (3, 2), (6, 2)]
+  expect finish_by_calls(confirmed_burn(row_of(span(0, 30) + [40]), 70))
     == [(30, 2), (32, 8), (41, 23), (64, 6)]
 }
 
 test "a row with every other fuse burned takes a call for each of the rest" {
   odd = each(0, 1)
   row = row_of(span(0, 128).filter(i => i % 2 != odd))
-  expect finish_by_calls(planned(row, 128)) == span(0, 64).map(i => (2 * i + odd, 1))
+  expect finish_by_calls(confirmed_burn(row, 128)) == span(0, 64).map(i => (2 * i + odd, 1))
 }
 
 test "after a fuse that didn't take, the one call is for that fuse" {
-  var burn = planned(at_version(30), 70)
-  left = replanned(edit burn, row_of(span(0, 70).filter(i => i != 45)))
+  var burn = confirmed_burn(at_version(30), 70)
+  left = calls_after_replan(edit burn, row_of(span(0, 70).filter(i => i != 45)))
   burn.finish(at_version(70))
   expect left == [(45, 1)]
 }
 
 test "a refused read leaves no calls, until a good one brings them back" {
-  var burn = planned(at_version(30), 70)
-  refused = replanned(edit burn, at_version(29))
-  good = replanned(edit burn, at_version(64))
+  var burn = confirmed_burn(at_version(30), 70)
+  refused = calls_after_replan(edit burn, at_version(29))
+  good = calls_after_replan(edit burn, at_version(64))
   burn.finish(at_version(70))
   expect refused == [] and good == [(64, 6)]
 }
 
 test "a row that passed the target leaves no calls" {
-  var burn = planned(at_version(30), 70)
+  var burn = confirmed_burn(at_version(30), 70)
   row = row_of(span(0, 30) + [70])
-  left = replanned(edit burn, row)
+  left = calls_after_replan(edit burn, row)
   expect burn.finish(row) fails :wrong_row(row)
   expect left == []
 }
@@ -109,7 +108,7 @@ test "the calls for any row are what the plain model gives" (worn: WornRow, pick
   row = worn.row()
   targets = plain.reachable_versions(row)
   target = targets[Int(pick) % targets.size]
-  expect finish_by_calls(planned(row, target)) == plain_calls(row, target)
+  expect finish_by_calls(confirmed_burn(row, target)) == plain_calls(row, target)
 }
 
 // Takes the longest call that it can from the lowest missing fuse, until none is missing.
@@ -126,18 +125,11 @@ fn plain_calls(row: Row, target: Int) -> List<(Int, Int)> {
   calls
 }
 
-fn planned(row: Row, target: Int) -> Burn {
-  var update = Update.start(row, target, running: :a) catch e { panic("{e}") }
-  update.record_written()
-  update.record_boot(BootReport { slot: :b, version: target, is_healthy: true })
-  burn_of(update.plan_burn(row))
-}
-
 fn pairs(burn: Burn) -> List<(Int, Int)> {
   burn.driver_calls().map(call => (Int(call.first_fuse), Int(call.count)))
 }
 
-fn replanned(edit burn: Burn, row: Row) -> List<(Int, Int)> {
+fn calls_after_replan(edit burn: Burn, row: Row) -> List<(Int, Int)> {
   burn.replan(row) catch _ {}
   pairs(burn)
 }
@@ -156,5 +148,5 @@ fn finish_by_calls(take burn: Burn) -> List<(Int, Int)> {
 }
 
 fn calls_between(from: Int, to: Int) -> List<(Int, Int)> {
-  finish_by_calls(planned(at_version(from), to))
+  finish_by_calls(confirmed_burn(at_version(from), to))
 }

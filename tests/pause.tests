@@ -1,7 +1,8 @@
 // Pausing an update, when its record is stored and when it can't be.
 import ./plain { row_of_bits }
 import ./tool {
-  burn_of, burning, confirmed, good_boot, ordinary, part_burned, record_of, resume, serial, written,
+  burn_of, confirmed, confirmed_burn, good_boot, ordinary, part_burned, record_of, resume, serial,
+  started, written,
 }
 
 type StoreError = full
@@ -37,13 +38,14 @@ test "a part-burned update is still part-burned after a new write and a pause" {
 
 test "a paused burn comes back part-burned" {
   var storage = Storage {}
-  :paused = burning().pause(serial, record => storage.store(record)) else panic("it wasn't stored")
+  burn = confirmed_burn()
+  :paused = burn.pause(serial, record => storage.store(record)) else panic("it wasn't stored")
   part_burned(resume(storage.bytes, 0x07)).finish(row_of_bits(0x1f))
 }
 
 test "if storing fails, the tool is told, and its update is still confirmed" {
   var storage = Storage { is_full: true }
-  pause = confirmed().pause(serial, record => storage.store(record))
+  pause = confirmed(started()).pause(serial, record => storage.store(record))
   :not_stored(update, error) = take pause else panic("it was paused")
   burn = burn_of(update.plan_burn(row_of_bits(0x07)))
   mask = burn.mask
@@ -53,7 +55,7 @@ test "if storing fails, the tool is told, and its update is still confirmed" {
 
 test "if storing fails, a burn keeps its mask" {
   var storage = Storage { is_full: true }
-  pause = burning().pause(serial, record => storage.store(record))
+  pause = confirmed_burn().pause(serial, record => storage.store(record))
   :not_stored(burn, error) = take pause else panic("it was paused")
   mask = burn.mask
   burn.finish(row_of_bits(0x1f))

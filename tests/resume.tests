@@ -1,15 +1,15 @@
 // Saving and resuming. Unless a test says otherwise, the update is of board 7, from version 3 in
 // slot a to version 5 in slot b.
-import fuses { BootReport, Burn, PartBurned, Refusal, Slot, Update }
+import fuses { BootReport, PartBurned, Refusal, Slot, Update }
 import u128 { U128 }
 import ./plain { at_version, forged, row_of_bits }
 import ./tool {
-  burn_of, burning, confirmed, good_boot, ordinary, part_burned, record_of, refusal_of, resume,
-  serial, started, written,
+  burn_after, burn_of, confirmed, confirmed_burn, discard, good_boot, ordinary, part_burned,
+  record_of, refusal_of, rest_of_burn, resume, serial, started, written,
 }
 
 test "a saved update goes on, and gets its mask" {
-  update = confirmed()
+  update = confirmed(started())
   _ = update.save(serial)
   burn = burn_of(update.plan_burn(row_of_bits(0x07)))
   _ = burn.save(serial)
@@ -19,8 +19,8 @@ test "a saved update goes on, and gets its mask" {
 }
 
 test "a confirmation isn't saved, and the resumed update can be abandoned" {
-  expect record_of(confirmed()) == record_of(written())
-  expect refusal_of(ordinary(resume(record_of(confirmed()), 0x07)), 0x07) == :not_booted
+  expect record_of(confirmed(started())) == record_of(written())
+  expect refusal_of(ordinary(resume(record_of(confirmed(started())), 0x07)), 0x07) == :not_booted
 }
 
 test "a boot doesn't confirm an update that was saved before its image was written" {
@@ -41,10 +41,7 @@ test "a resumed update has the same spare slot and target" {
 test "a resumed burn has the same spare slot and target" {
   (running, spare) = each((Slot.a, Slot.b), (Slot.b, Slot.a))
   target = each(0, 64, 128)
-  var update = Update.start(row_of_bits(0), target, running)
-  update.record_written()
-  update.record_boot(BootReport { slot: spare, version: target, is_healthy: true })
-  burn = burn_of(update.plan_burn(row_of_bits(0)))
+  burn = confirmed_burn(row_of_bits(0), target, running)
   stored = burn.save(serial)
   burn.finish(at_version(target))
 
@@ -63,10 +60,7 @@ test "an update whose mask was out is part-burned, and can be finished at once" 
 }
 
 test "a mask of zero, or one that was taken away, still makes an update part-burned" {
-  var update = Update.start(row_of_bits(0x1f), 5, running: :a)
-  update.record_written()
-  update.record_boot(good_boot)
-  burn = burn_of(update.plan_burn(row_of_bits(0x1f)))
+  burn = confirmed_burn(row_of_bits(0x1f))
   stored = burn.save(serial)
   burn.finish(row_of_bits(0x1f))
   part_burned(resume(stored, 0x1f)).finish(row_of_bits(0x1f))
@@ -107,7 +101,7 @@ test "after a power cut, a new good boot gets the mask for the missing fuses" {
   part.record_boot(BootReport { ..good_boot, slot: :a })
   part = refused(part, 0x17, :wrong_slot)
   part.record_boot(good_boot)
-  burn = planned(part, 0x17)
+  burn = rest_of_burn(part, row_of_bits(0x17))
   mask = burn.mask
   burn.finish(row_of_bits(0x1f))
   expect mask == row_of_bits(0x08).bits
@@ -171,19 +165,10 @@ test "each kind of resumed update has its own message" {
 
 // Gets the mask 0x18, plans again from each read, and saves.
 fn record_of_burn(reads: [u64]) -> [u8; 64] {
-  var burn = burning()
-  for bits in reads {
-    burn.replan(row_of_bits(bits)) catch _ {}
-  }
-
+  burn = burn_after(reads.map(row_of_bits))
   stored = burn.save(serial)
   burn.finish(none) catch _ {}
   stored
-}
-
-fn planned(take part: PartBurned, bits: u64) -> Burn {
-  :ready(burn) = part.plan_burn(row_of_bits(bits)) else panic("the plan was refused")
-  burn
 }
 
 fn refused(take part: PartBurned, bits: u64, expected: Refusal) -> PartBurned {
@@ -195,6 +180,6 @@ fn refused(take part: PartBurned, bits: u64, expected: Refusal) -> PartBurned {
 fn message(stored: [u8], given: U128) -> Text {
   resumed = Update.resume(stored, given, row_of_bits(0x07))
   text = resumed.message()
-  tool.end(resumed)
+  discard(resumed)
   text
 }
