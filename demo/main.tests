@@ -2,10 +2,23 @@ import system { FakeLog, FakeStdout }
 import /tests/plain { at_version, forged, row_of_bits }
 import /tests/tool { confirmed_burn, discard, good_boot, version_3 }
 
+with Console = FakeStdout.new(), Log = FakeLog.new()
+
+fn printed_by(action: fn()) -> List<Text> {
+  earlier = Console.print.calls.size
+  action()
+  calls = Console.print.calls
+  calls[earlier..].map(call => call.args.t)
+}
+
+// Returns the masks that the action burns.
+fn burns_of(action: fn()) -> List<Text> {
+  printed = printed_by(action)
+  printed.filter_map(line => line.strip_prefix("  burning "))
+}
+
 test "the demo burns for the good images, and for no others" {
-  var stdout = FakeStdout.new()
-  with Console = edit stdout, Log = FakeLog.new() { main() }
-  expect stdout.out.utf8_lossy().lines() == [
+  expect printed_by(main) == [
     "A good update, from version 3",
     "  burning 0x18",
     "  now version 5, running slot b",
@@ -51,9 +64,7 @@ const old_boot = BootReport { slot: :a, version: 3, is_healthy: true }
 
 test "the tool that uses the driver burns just the weak fuses again" {
   var board = Board { row: version_3, weak_fuses: U128 { low: (1 << 28) | (1 << 30) } }
-  var stdout = FakeStdout.new()
-  with Console = edit stdout { install_by_calls(edit board, Image { version: 33 }) }
-  expect stdout.out.utf8_lossy().lines() == [
+  expect printed_by(() => install_by_calls(edit board, Image { version: 33 })) == [
     "  burn 29 fuses from fuse 3",
     "  burn 1 fuse from fuse 28",
     "  burn 1 fuse from fuse 30",
@@ -64,12 +75,11 @@ test "the tool that uses the driver burns just the weak fuses again" {
 
 test "the tool that uses the driver doesn't go on past fuses that never take" {
   var board = Board { row: at_version(30), dead_fuses: U128 { low: 0xff_ffff << 40 } }
-  var stdout = FakeStdout.new()
-  with Console = edit stdout {
+  printed = printed_by(() => {
     expect install_by_calls(edit board, Image { version: 70 }) fails :wrong_row(at_version(40))
-  }
+  })
 
-  expect stdout.out.utf8_lossy().lines() == [
+  expect printed == [
     "  burn 2 fuses from fuse 30",
     "  burn 32 fuses from fuse 32",
     "  burn 24 fuses from fuse 40",
@@ -83,7 +93,7 @@ test "driver calls get as far as the first dead fuse, and into no later word" (
   ends: (fuses.Version, fuses.Version),
   weak: List<fuses.Position>,
   dead: List<fuses.Position>,
-) with Console = FakeStdout.new() {
+) {
   from = min(ends.0, ends.1)
   target = max(ends.0, ends.1)
   var board = Board {
@@ -115,13 +125,12 @@ fn paused_board() -> Board {
   board
 }
 
-test "the tool on the board doesn't pause without storing" with Console = FakeStdout.new() {
+test "the tool on the board doesn't pause without storing" {
   var board = Board { row: version_3, is_storage_full: true }
   expect write_and_pause(edit board, Image { version: 5 }) fails StorageFull {}
 }
 
-test "the tool on the board burns nothing that it can't save first"
-    with Console = FakeStdout.new() {
+test "the tool on the board burns nothing that it can't save first" {
   var board = paused_board()
   board.is_storage_full = true
   record = board.stored
@@ -132,14 +141,13 @@ test "the tool on the board burns nothing that it can't save first"
   expect burns_of_good_boot(board) == ["0x18"]
 }
 
-test "after a bad boot, it abandons the update and erases it" with Console = FakeStdout.new() {
+test "after a bad boot, it abandons the update and erases it" {
   var board = paused_board()
   expect carry_on(edit board, bad_boot) fails :unhealthy
   expect board.row == version_3 and board.default_slot == :a and board.stored.is_empty()
 }
 
-test "if every fuse took before the power cut, any boot finishes, but a bad one fails"
-    with Console = FakeStdout.new() {
+test "if every fuse took before the power cut, any boot finishes, but a bad one fails" {
   var board = after_power_cut(0x1f)
   board.is_storage_full = each(false, true)
   expect burns_of_good_boot(board).is_empty()
@@ -152,9 +160,9 @@ test "if every fuse took before the power cut, any boot finishes, but a bad one 
   expect board.row == row_of_bits(0x1f) and board.stored.is_empty()
 }
 
-test "a failure to finish comes before a bad boot" with Console = FakeStdout.new() {
+test "a failure to finish comes before a bad boot" {
   var board = after_power_cut(0x1f)
-  board.stored = forged(board.stored, [(22, 0x02)])  // An earlier read showed fuse 9.
+  board.forge_read_of_fuse_9()
   expect carry_on(edit board, each(good_boot, bad_boot, old_boot)) fails :stray_fuse(9)
   expect board.stored.is_empty()
 }
@@ -170,28 +178,37 @@ fn after_power_cut(bits: u64 = 0x17) -> Board {
   board
 }
 
+// Where README.md puts the record's fields.
+const format_at = 0
+const spare_at = 1
+const target_at = 2
+const fuses_at = 21
+
+fn Board.forge_newer_format(edit self) { @stored = forged(@stored, [(format_at, 2)]) }
+
+// Makes the record say that an earlier read showed fuse 9.
+fn Board.forge_read_of_fuse_9(edit self) { @stored = forged(@stored, [(fuses_at + 1, 0x02)]) }
+
 fn printed_by_giving_up(take board: Board) -> Text {
   row = board.row
-  var stdout = FakeStdout.new()
-  with Console = edit stdout { give_up(edit board) }
+  printed = printed_by(() => give_up(edit board))
   expect board.row == row and board.stored.is_empty()
-  stdout.out.utf8_lossy().trim()
+  printed.join("\n").trim()
 }
 
-test "giving up erases whatever is stored, and says how that went" with Console = FakeStdout.new() {
+test "giving up erases whatever is stored, and says how that went" {
   expect printed_by_giving_up(Board { row: version_3 }) == "no update is saved"
   expect printed_by_giving_up(paused_board()) == "abandoned the update"
   expect printed_by_giving_up(after_power_cut(0x1f))
     == "finished the update, whose fuses had all taken"
 
   var newer = after_power_cut()
-  newer.stored = forged(newer.stored, [(0, 2)])
+  newer.forge_newer_format()
   expect printed_by_giving_up(newer)
     == "erased what couldn't be resumed: the record has the unknown format 2"
 }
 
-test "giving up a half-burned update fails with the row that it leaves"
-    with Console = FakeStdout.new() {
+test "giving up a half-burned update fails with the row that it leaves" {
   var board = after_power_cut()
   expect give_up(edit board) fails :wrong_row(row_of_bits(0x17))
   expect board.row == row_of_bits(0x17) and board.stored.is_empty()
@@ -219,18 +236,13 @@ fn burns_of_good_boot(
   version: fuses.Version = 5,
   slot: Slot = :b,
 ) -> List<Text> {
-  var stdout = FakeStdout.new()
-  with Console = edit stdout {
-    carry_on(edit board, BootReport { ..good_boot, slot, version })
-  }
-
+  burns = burns_of(() => carry_on(edit board, BootReport { ..good_boot, slot, version }))
   expect board.row.decode() == :intact(version) and board.stored.is_empty()
   expect board.default_slot == slot
-  stdout.out.utf8_lossy().lines().filter_map(line => line.strip_prefix("  burning "))
+  burns
 }
 
-test "a half-burned update outlasts a bad boot, full storage and a bad read"
-    with Console = FakeStdout.new() {
+test "a half-burned update outlasts a bad boot, full storage and a bad read" {
   var board = after_power_cut()
   expect carry_on(edit board, bad_boot) fails :unhealthy
   expect board.row == row_of_bits(0x17) and board.saved() == :part_burned(5)
@@ -248,7 +260,7 @@ test "a half-burned update outlasts a bad boot, full storage and a bad read"
   expect burns_of_good_boot(board) == ["0x8"]
 }
 
-test "a row that can't reach the target ends the update" with Console = FakeStdout.new() {
+test "a row that can't reach the target ends the update" {
   var board = after_power_cut()
   overshot = row_of_bits(0x217)
   board.row = overshot
@@ -257,36 +269,35 @@ test "a row that can't reach the target ends the update" with Console = FakeStdo
   expect board.row == overshot and board.stored.is_empty()
 }
 
-test "a fuse that never takes leaves the update saved" with Console = FakeStdout.new() {
+test "a fuse that never takes leaves the update saved" {
   var board = after_power_cut()
   board.dead_fuses = U128 { low: 1 << 3 }
   expect carry_on(edit board, good_boot) fails :wrong_row(row_of_bits(0x17))
   expect board.saved() == :part_burned(5)
 }
 
-test "a bad boot with full storage fails as a bad boot" with Console = FakeStdout.new() {
+test "a bad boot with full storage fails as a bad boot" {
   var board = after_power_cut()
   board.is_storage_full = true
   expect carry_on(edit board, bad_boot) fails :unhealthy
   expect board.saved() == :part_burned(5)
 }
 
-test "a stray fuse that only an earlier read showed is left to a person"
-    with Console = FakeStdout.new() {
+test "a stray fuse that only an earlier read showed is left to a person" {
   var board = after_power_cut()
-  board.stored = forged(board.stored, [(22, 0x02)])  // An earlier read showed fuse 9.
+  board.forge_read_of_fuse_9()
   expect carry_on(edit board, good_boot) fails :fuse_cleared
   expect board.row == row_of_bits(0x17) and board.saved() == :part_burned(5)
 }
 
-test "each tool burns a whole row of weak fuses" with Console = FakeStdout.new() {
+test "each tool burns a whole row of weak fuses" {
   var board = Board { row: at_version(0), weak_fuses: u128.max_value }
   start_with(each(Tool.all), edit board, Image { version: 128 })
   carry_on(edit board, BootReport { ..good_boot, version: 128 })
   expect board.row == at_version(128) and board.stored.is_empty()
 }
 
-test "a bad read in mid-burn leaves the update saved" with Console = FakeStdout.new() {
+test "a bad read in mid-burn leaves the update saved" {
   var board = paused_board()
   board.misread_fuses = U128 { low: 0x01 }
   expect burn_and_finish(edit board, confirmed_burn(), :b) fails :fuse_cleared
@@ -296,21 +307,21 @@ test "a bad read in mid-burn leaves the update saved" with Console = FakeStdout.
   expect burns_of_good_boot(board).is_empty()
 }
 
-test "a fuse past the target in mid-burn ends the update" with Console = FakeStdout.new() {
+test "a fuse past the target in mid-burn ends the update" {
   var board = paused_board()
   board.row = row_of_bits(0x207)
   expect burn_and_finish(edit board, confirmed_burn(), :b) fails :wrong_row(row_of_bits(0x21f))
   expect board.stored.is_empty()
 }
 
-test "no tool starts an update over a half-burned one" with Console = FakeStdout.new() {
+test "no tool starts an update over a half-burned one" {
   before = after_power_cut()
   var board = copy before
   expect start_with(each(Tool.all), edit board, Image { version: 6 }) fails AlreadySaved {}
   expect board == before
 }
 
-test "blank storage doesn't stop an update" with Console = FakeStdout.new() {
+test "blank storage doesn't stop an update" {
   var board = Board { row: version_3, stored: List.filled(each(1, 64), each(u8(0x00), 0xff)) }
   expect start_with(each(Tool.all), edit board, Image { version: 5 }) succeeds
 }
@@ -325,8 +336,7 @@ fn start_with(tool: Tool, edit board: Board, image: Image, start_anyway: Bool = 
   }
 }
 
-test "after a fallback, the next update goes in the slot that didn't boot"
-    with Console = FakeStdout.new() {
+test "after a fallback, the next update goes in the slot that didn't boot" {
   var board = after_power_cut()
   expect carry_on(edit board, old_boot) fails :wrong_slot
   expect board.saved() == :part_burned(5)
@@ -345,29 +355,27 @@ test "after a fallback, the next update goes in the slot that didn't boot"
 }
 
 fn expect_nothing_saved_at_next_boot(take board: Board) {
-  var stdout = FakeStdout.new()
-  with Console = edit stdout { carry_on(edit board, good_boot) }
-  expect stdout.out.utf8_lossy().lines() == ["  booted slot b: no update is saved"]
+  expect printed_by(() => carry_on(edit board, good_boot))
+    == ["  booted slot b: no update is saved"]
 }
 
-test "a damaged record is reported once" with Console = FakeStdout.new() {
+test "a damaged record is reported once" {
   var board = after_power_cut()
   board.stored[each(0..64)] ^= 0x40
   expect carry_on(edit board, good_boot) fails :damaged(:failed_check)
   expect_nothing_saved_at_next_boot(board)
 }
 
-test "another board's record is reported once" with Console = FakeStdout.new() {
+test "another board's record is reported once" {
   var board = after_power_cut()
   board.serial = U128 { low: 8 }
   expect carry_on(edit board, good_boot) fails :other_board(U128 { high: 0, low: 7 })
   expect_nothing_saved_at_next_boot(board)
 }
 
-test "a record in an unknown format stays until a person gives it up"
-    with Console = FakeStdout.new() {
+test "a record in an unknown format stays until a person gives it up" {
   var board = after_power_cut()
-  board.stored = forged(board.stored, [(0, 2)])
+  board.forge_newer_format()
   before = board
   for _ in 0..2 {
     expect carry_on(edit board, good_boot) fails :unknown_format(2)
@@ -387,7 +395,7 @@ fn after_bad_update() -> Board {
   board
 }
 
-test "after a bad update, no tool overwrites the healthy image" with Console = FakeStdout.new() {
+test "after a bad update, no tool overwrites the healthy image" {
   before = after_bad_update()
   var board = copy before
   failure = run(edit board, :start(Start { tool: each(Tool.all), target: 6 }))
@@ -404,7 +412,7 @@ fn expect_refused_as_unhealthy(before: Board, version: Int) {
   }
 }
 
-test "a healthy boot of either slot lifts the refusal" with Console = FakeStdout.new() {
+test "a healthy boot of either slot lifts the refusal" {
   var board = after_bad_update()
   (boot, spare) = each((old_boot, Slot.b), (good_boot, Slot.a))
   carry_on(edit board, boot)
@@ -414,7 +422,7 @@ test "a healthy boot of either slot lifts the refusal" with Console = FakeStdout
   expect burns_of_good_boot(board, 6, spare) == ["0x38"]
 }
 
-test "a person can start anyway, for that one update" with Console = FakeStdout.new() {
+test "a person can start anyway, for that one update" {
   var board = after_bad_update()
   write_and_pause(edit board, Image { version: 6 }, start_anyway: true)
   expect board.images.get(:a) == Image { version: 6 } and board.default_slot == :b
@@ -430,26 +438,23 @@ test "a person can start anyway, for that one update" with Console = FakeStdout.
   expect_refused_as_unhealthy(board, 7)
 }
 
-test "an unhealthy boot with nothing saved stops the next update" with Console = FakeStdout.new() {
+test "an unhealthy boot with nothing saved stops the next update" {
   var board = paused_board()
   carry_on(edit board, good_boot)
-  var stdout = FakeStdout.new()
-  with Console = edit stdout {
+  printed = printed_by(() => {
     carry_on(edit board, bad_boot)
     expect_refused_as_unhealthy(board, 6)
     install_by_calls(edit board, Image { version: 6 }, start_anyway: true)
-  }
+  })
 
-  expect stdout.out.utf8_lossy().lines()
-    == ["  booted slot b: no update is saved", "  burn 1 fuse from fuse 5"]
+  expect printed == ["  booted slot b: no update is saved", "  burn 1 fuse from fuse 5"]
   expect board.images.get(:a) == Image { version: 6 }
 
   start_with(each(Tool.all), edit board, Image { version: 7 })
   expect board.images.get(:b) == Image { version: 7 }
 }
 
-test "a saved update is reported first, then an unhealthy image, then a bad target"
-    with Console = FakeStdout.new() {
+test "a saved update is reported first, then an unhealthy image, then a bad target" {
   var board = after_power_cut()
   expect carry_on(edit board, bad_boot) fails :unhealthy
   tool = each(Tool.all)
@@ -465,13 +470,14 @@ test "a saved update is reported first, then an unhealthy image, then a bad targ
   expect board == before
 }
 
-test "an unhealthy boot counts even if the record can't be resumed"
-    with Console = FakeStdout.new() {
+type RecordFault = cut_short | other_board | newer_format
+
+test "an unhealthy boot counts even if the record can't be resumed" {
   var board = paused_board()
-  match each(0..3) {
-    0 => board.stored.truncate(10)
-    1 => board.serial = U128 { low: 8 }
-    else => board.stored = forged(board.stored, [(0, 2)])
+  match each(RecordFault.all) {
+    :cut_short => board.stored.truncate(10)
+    :other_board => board.serial = U128 { low: 8 }
+    :newer_format => board.forge_newer_format()
   }
 
   expect carry_on(edit board, bad_boot) fails fuses.BadRecord(_)
@@ -479,19 +485,17 @@ test "an unhealthy boot counts even if the record can't be resumed"
   expect_refused_as_unhealthy(board, 6)
 }
 
-test "falling back to a healthy image causes no refusal" with Console = FakeStdout.new() {
+test "falling back to a healthy image causes no refusal" {
   var board = healthy_board()
   tool = each(Tool.by_mask, Tool.by_calls)
   expect start_with(tool, edit board, Image { version: 5, is_healthy: false }) fails :unhealthy
   expect board.running == :a
 
-  var stdout = FakeStdout.new()
-  with Console = edit stdout { install(edit board, Image { version: 6 }) }
-  expect stdout.out.utf8_lossy().lines() == ["  burning 0x38"]
+  expect printed_by(() => install(edit board, Image { version: 6 })) == ["  burning 0x38"]
   expect board.images.get(:b) == Image { version: 6 }
 }
 
-test "falling back to an unhealthy image leaves the refusal" with Console = FakeStdout.new() {
+test "falling back to an unhealthy image leaves the refusal" {
   var board = after_bad_update()
   tool = each(Tool.by_mask, Tool.by_calls)
   expect start_with(
@@ -512,15 +516,16 @@ fn after_full_storage() -> Board {
   board
 }
 
-test "an update that's abandoned after a healthy boot doesn't stay the default"
-    with Console = FakeStdout.new() {
+type Abandoning = by_bad_boot | by_fallback | by_a_person
+
+test "an update that's abandoned after a healthy boot doesn't stay the default" {
   var board = after_full_storage()
   expect burns_of_good_boot(board) == ["0x18"]
 
-  match each(0..3) {
-    0 => expect carry_on(edit board, bad_boot) fails :unhealthy
-    1 => expect carry_on(edit board, old_boot) fails :wrong_slot
-    else => give_up(edit board)
+  match each(Abandoning.all) {
+    :by_bad_boot => expect carry_on(edit board, bad_boot) fails :unhealthy
+    :by_fallback => expect carry_on(edit board, old_boot) fails :wrong_slot
+    :by_a_person => give_up(edit board)
   }
 
   expect board.row == version_3 and board.stored.is_empty() and board.default_slot == :a
@@ -565,8 +570,8 @@ fn Board.suffer(edit self, troubles: [Trouble]) {
 
 // A boot is good or bad for the slot and the target that the record names.
 fn Board.report_of(self, boot: Boot) -> BootReport {
-  slot: Slot = if @stored.get(1) == 'a' { :a } else { :b }
-  good = BootReport { slot, version: @stored.get(2) else 5, is_healthy: true }
+  slot: Slot = if @stored.get(spare_at) == 'a' { :a } else { :b }
+  good = BootReport { slot, version: @stored.get(target_at) else 5, is_healthy: true }
   match boot {
     :good => good
     :unhealthy => BootReport { ..good, is_healthy: false }
@@ -595,8 +600,7 @@ fn any_first_board() -> Board {
   each(paused_board(), after_power_cut(), after_power_cut(0x1f))
 }
 
-test "only a person gives up a burn that can still reach its target" (events: List<Event>)
-    with Console = FakeStdout.new() {
+test "only a person gives up a burn that can still reach its target" (events: List<Event>) {
   var board = any_first_board()
   for event in events {
     board.suffer(event.troubles)
@@ -635,7 +639,7 @@ test "an update starts exactly when nothing is saved, and the image is healthy o
   events: List<Event>,
   tool: Tool,
   anyway: Bool,
-) with Console = FakeStdout.new() {
+) {
   var board = any_first_board()
   for event in events {
     board.suffer(event.troubles)
@@ -655,8 +659,7 @@ test "an update starts exactly when nothing is saved, and the image is healthy o
   }
 }
 
-test "no tool writes to the slot that the latest boot ran" (events: List<Event>)
-    with Console = FakeStdout.new() {
+test "no tool writes to the slot that the latest boot ran" (events: List<Event>) {
   var board = paused_board(), booted = Slot.a
   for event in events {
     board.suffer(event.troubles)
@@ -674,8 +677,7 @@ test "no tool writes to the slot that the latest boot ran" (events: List<Event>)
 // The tools on another machine boot the image that they write, and fall back if it's unhealthy.
 fn Start.boots_healthy(self) -> Bool { @tool is not :on_board and @is_healthy }
 
-test "only a person has an image written while the running one is unhealthy" (events: List<Event>)
-    with Console = FakeStdout.new() {
+test "only a person has an image written while the running one is unhealthy" (events: List<Event>) {
   var board = any_first_board(), is_healthy = true
   for event in events {
     board.suffer(event.troubles)
@@ -700,8 +702,7 @@ test "only a person has an image written while the running one is unhealthy" (ev
   }
 }
 
-test "an abandoned update's slot is never left as the default" (events: List<Event>)
-    with Console = FakeStdout.new() {
+test "an abandoned update's slot is never left as the default" (events: List<Event>) {
   var board = each(any_first_board(), after_full_storage())
   for event in events {
     board.suffer(event.troubles)
@@ -729,7 +730,7 @@ test "a boot leaves no record that can't be resumed, except a newer one" (
   spoiling: Spoiling,
   boot: Boot,
   is_storage_full: Bool,
-) with Console = FakeStdout.new() {
+) {
   var board = any_first_board()
   board.is_storage_full = is_storage_full
   match spoiling {
