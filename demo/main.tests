@@ -62,6 +62,17 @@ test "the demo burns for the good images, and for no others" {
 const bad_boot = BootReport { ..good_boot, is_healthy: false }
 const old_boot = BootReport { slot: :a, version: 3, is_healthy: true }
 
+test "the tool that burns masks stops after three burns, if a fuse never takes" {
+  var board = healthy_board()
+  board.dead_fuses = U128 { low: 1 << 3 }
+  burns = burns_of(() => {
+    expect install(edit board, Image { version: 5 }) fails :wrong_row(row_of_bits(0x17))
+  })
+
+  expect burns == ["0x18", "0x8", "0x8"]
+  expect board.stored.is_empty() and board.running == :b and board.default_slot == :b
+}
+
 test "the tool that uses the driver burns just the weak fuses again" {
   var board = Board { row: version_3, weak_fuses: U128 { low: (1 << 28) | (1 << 30) } }
   expect printed_by(() => install_by_calls(edit board, Image { version: 33 })) == [
@@ -276,6 +287,18 @@ test "a fuse that never takes leaves the update saved" {
   expect board.saved() == :part_burned(5)
 }
 
+test "a fuse that never takes gets three burns at each boot" {
+  var board = paused_board()
+  board.dead_fuses = U128 { low: 1 << 3 }
+  for first_mask in ["0x18", "0x8"] {
+    burns = burns_of(() => {
+      expect carry_on(edit board, good_boot) fails :wrong_row(row_of_bits(0x17))
+    })
+
+    expect burns == [first_mask, "0x8", "0x8"] and board.saved() == :part_burned(5)
+  }
+}
+
 test "a bad boot with full storage fails as a bad boot" {
   var board = after_power_cut()
   board.is_storage_full = true
@@ -288,6 +311,19 @@ test "a stray fuse that only an earlier read showed is left to a person" {
   board.forge_read_of_fuse_9()
   expect carry_on(edit board, good_boot) fails :fuse_cleared
   expect board.row == row_of_bits(0x17) and board.saved() == :part_burned(5)
+}
+
+test "each tool burns nothing for an image of the same version" {
+  var board = healthy_board()
+  tool = each(Tool.all)
+  printed = printed_by(() => {
+    start_with(tool, edit board, Image { version: 3 })
+    if tool is :on_board { carry_on(edit board, BootReport { ..good_boot, version: 3 }) }
+  })
+
+  expect not printed.any(line => line.starts_with("  burn"))
+  expect board.images.get(:b) == Image { version: 3 } and board.default_slot == :b
+  expect board.row == version_3 and board.stored.is_empty()
 }
 
 test "each tool burns a whole row of weak fuses" {
@@ -366,11 +402,39 @@ test "a damaged record is reported once" {
   expect_nothing_saved_at_next_boot(board)
 }
 
+test "erasing a record that can't be resumed leaves the default alone" {
+  var board = after_power_cut()
+  board.stored.truncate(10)
+  if each(true, false) {
+    expect carry_on(edit board, good_boot) fails :damaged(:wrong_size(10))
+  } else {
+    expect give_up(edit board) succeeds
+  }
+
+  expect board.stored.is_empty() and board.row == row_of_bits(0x17) and board.default_slot == :b
+}
+
 test "another board's record is reported once" {
   var board = after_power_cut()
   board.serial = U128 { low: 8 }
   expect carry_on(edit board, good_boot) fails :other_board(U128 { high: 0, low: 7 })
   expect_nothing_saved_at_next_boot(board)
+}
+
+test "a mix of 0x00 and 0xff that passes the check is kept, as an unknown format" {
+  var board = healthy_board()
+  board.stored = List.filled(4, u8(0xff)) + List.filled(56, u8(0x00)) + List.filled(4, u8(0xff))
+  before = board
+  for _ in 0..2 {
+    expect carry_on(edit board, old_boot) fails :unknown_format(255)
+  }
+
+  tool = each(Tool.all)
+  expect start_with(tool, edit board, Image { version: 5 }) fails AlreadySaved {}
+  expect board == before
+
+  give_up(edit board)
+  expect start_with(tool, edit board, Image { version: 5 }) succeeds
 }
 
 test "a record in an unknown format stays until a person gives it up" {
@@ -409,6 +473,20 @@ fn expect_refused_as_unhealthy(before: Board, version: Int) {
   for tool in Tool.all {
     expect start_with(tool, edit board, Image { version }) fails RunningUnhealthy {}
     expect board == before
+  }
+}
+
+test "a boot of an unexpected version abandons the update, and its health still counts" {
+  var board = paused_board()
+  boot = BootReport { slot: :b, version: 6, is_healthy: each(false, true) }
+  expect carry_on(edit board, boot) fails :wrong_image(6)
+  expect board.stored.is_empty() and board.default_slot == :a
+
+  if boot.is_healthy {
+    write_and_pause(edit board, Image { version: 7 })
+    expect board.images.get(:a) == Image { version: 7 }
+  } else {
+    expect_refused_as_unhealthy(board, 7)
   }
 }
 
@@ -517,6 +595,18 @@ fn after_full_storage() -> Board {
 }
 
 type Abandoning = by_bad_boot | by_fallback | by_a_person
+
+test "an update goes to the slot that isn't running, even just after another was abandoned" {
+  var board = after_full_storage()
+  give_up(edit board)
+  expect board.default_slot == :a
+
+  has_booted_again = each(false, true)
+  if has_booted_again { carry_on(edit board, old_boot) }
+  write_and_pause(edit board, Image { version: 6 })
+  spare: Slot = if has_booted_again { :b } else { :a }
+  expect board.images.get(spare) == Image { version: 6 } and board.default_slot == spare.other()
+}
 
 test "an update that's abandoned after a healthy boot doesn't stay the default" {
   var board = after_full_storage()
