@@ -1,4 +1,8 @@
+import fuses { BootReport, Slot, Update }
 import system { FakeLog, FakeStdout }
+import ./board { StorageFull }
+import ./common { AlreadySaved, RunningUnhealthy }
+import ./on_board { burn_and_finish, give_up }
 import /tests/plain { at_version, forged, row_of_bits }
 import /tests/tool { confirmed_burn, discard, good_boot, version_3 }
 

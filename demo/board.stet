@@ -1,0 +1,76 @@
+// A simulated board. Don't copy this file: your tool needs the same calls, made on the real board.
+import fuses { BootReport, Row, Slot }
+import u128 { U128 }
+
+pub data Image { version: Int, is_healthy: Bool = true }
+
+pub data Board {
+  row: Row,
+  running: Slot = :a,  // The slot that the latest boot ran.
+  is_running_healthy: Bool = true,  // What that boot reported. It's no part of the record.
+  default_slot: Slot = :a,  // The boot loader tries this first, but may fall back to the other.
+  weak_fuses: U128 = u128.zero,  // These only take the second time that they're burned.
+  dead_fuses: U128 = u128.zero,  // These never take.
+  misread_fuses: U128 = u128.zero,  // These read as unburned, even if they're burned.
+  images: Map<Slot, Image> = Map(),
+  serial: U128 = U128 { low: 7 },
+  stored: List<u8> = [],  // This survives a reboot or a power cut.
+  is_storage_full: Bool = false,
+  loses_power_in_burn: Bool = false,
+}
+
+pub type StorageFull {}
+
+StorageFull is Shown {
+  fn text(self) -> Text { "there's no room to store the record" }
+}
+
+pub fn Board.read_fuses(self) -> Row { Row { bits: @row.bits.bit_and(@misread_fuses.bit_not()) } }
+
+pub fn Board.write_image(edit self, slot: Slot, image: Image, start_anyway: Bool) {
+  proved require slot != @running
+
+  // The other slot may then hold the only healthy image, which only a person may put at risk.
+  proved require @is_running_healthy or start_anyway
+
+  @images[slot] = image
+}
+
+// Boots the slot that isn't running. If its image isn't healthy, the board then falls back.
+pub fn Board.try_spare(edit self) -> BootReport {
+  slot = @running.other()
+  image = @images.get(slot) else panic("the spare slot is written before it's booted")
+  if image.is_healthy {
+    @running = slot
+    @is_running_healthy = true
+  }
+
+  BootReport { slot, version: image.version, is_healthy: image.is_healthy }
+}
+
+pub fn Board.burn(edit self, mask: U128) {
+  @row = @row.after_burning(mask.bit_and(@weak_fuses.bit_or(@dead_fuses).bit_not()))
+  @weak_fuses = @weak_fuses.bit_and(mask.bit_not())
+}
+
+// The fuse driver, which takes no mask.
+pub fn Board.burn_fuses(edit self, first_fuse: Int, count: Int) {
+  require first_fuse >= 0 and 1 <= count <= 32 - first_fuse % 32
+
+  // Burning above a fuse that hasn't taken could damage the row for good.
+  proved require @read_fuses().bits.bit_not().trailing_zeros() >= first_fuse
+
+  @burn(u128.max_value.shr(128 - count).shl(first_fuse))
+}
+
+// A real board has to replace the old record in one step, or a power cut could damage both.
+pub fn Board.store(edit self, record: [u8]) {
+  if @is_storage_full { fail StorageFull {} }
+  @stored = copy record
+}
+
+pub fn Board.erase_record(edit self) { @stored.clear() }
+
+pub fn Board.has_record(self) -> Bool {
+  @stored.any(byte => byte != 0x00) and @stored.any(byte => byte != 0xff)
+}
