@@ -1,25 +1,17 @@
-import fuses { BootReport, Slot, Update }
+import fuses { BootReport, Slot }
 import system { FakeLog, FakeStdout }
+import /tests/plain { at_version, forged, row_of_bits }
+import /tests/tool { confirmed_burn, good_boot, version_3 }
 import ./board { StorageFull }
 import ./common { AlreadySaved, RunningUnhealthy }
+import ./helpers {
+  Tool, after_full_storage, after_power_cut, bad_boot, burns_of, burns_of_good_boot,
+  forge_newer_format, forge_read_of_fuse_9, healthy_board, saved_on, old_boot, paused_board,
+  printed_by, spare_at, start_with, target_at,
+}
 import ./on_board { burn_and_finish, give_up }
-import /tests/plain { at_version, forged, row_of_bits }
-import /tests/tool { confirmed_burn, discard, good_boot, version_3 }
 
 with Console = FakeStdout.new(), Log = FakeLog.new()
-
-fn printed_by(action: fn()) -> List<Text> {
-  earlier = Console.print.calls.size
-  action()
-  calls = Console.print.calls
-  calls[earlier..].map(call => call.args.t)
-}
-
-// Returns the masks that the action burns.
-fn burns_of(action: fn()) -> List<Text> {
-  printed = printed_by(action)
-  printed.filter_map(line => line.strip_prefix("  burning "))
-}
 
 test "the demo burns for the good images, and for no others" {
   expect printed_by(main) == [
@@ -62,9 +54,6 @@ test "the demo burns for the good images, and for no others" {
     "  now version 70, running slot b",
   ]
 }
-
-const bad_boot = BootReport { ..good_boot, is_healthy: false }
-const old_boot = BootReport { slot: :a, version: 3, is_healthy: true }
 
 test "the tool that burns masks stops after three burns, if a fuse never takes" {
   var board = healthy_board()
@@ -127,19 +116,6 @@ test "driver calls get as far as the first dead fuse, and into no later word" (
   }
 }
 
-// A healthy version 3 is in slot a, which is running and is the default.
-fn healthy_board() -> Board {
-  var board = Board { row: version_3 }
-  board.images[:a] = Image { version: 3 }
-  board
-}
-
-fn paused_board() -> Board {
-  var board = healthy_board()
-  write_and_pause(edit board, Image { version: 5 })
-  board
-}
-
 test "the tool on the board doesn't pause without storing" {
   var board = Board { row: version_3, is_storage_full: true }
   expect write_and_pause(edit board, Image { version: 5 }) fails StorageFull {}
@@ -177,32 +153,10 @@ test "if every fuse took before the power cut, any boot finishes, but a bad one 
 
 test "a failure to finish comes before a bad boot" {
   var board = after_power_cut(0x1f)
-  board.forge_read_of_fuse_9()
+  forge_read_of_fuse_9(edit board)
   expect carry_on(edit board, each(good_boot, bad_boot, old_boot)) fails :stray_fuse(9)
   expect board.stored.is_empty()
 }
-
-// The burn from version 3 to version 5 stopped with the row at `bits`.
-fn after_power_cut(bits: u64 = 0x17) -> Board {
-  var board = paused_board()
-  board.loses_power_in_burn = true
-  board.weak_fuses = U128 { low: 0x1f & ~bits }
-  carry_on(edit board, good_boot)
-  board.loses_power_in_burn = false
-  expect board.row == row_of_bits(bits) and board.default_slot == :b
-  board
-}
-
-// Where README.md puts the record's fields.
-const format_at = 0
-const spare_at = 1
-const target_at = 2
-const fuses_at = 21
-
-fn Board.forge_newer_format(edit self) { @stored = forged(@stored, [(format_at, 2)]) }
-
-// Makes the record say that an earlier read showed fuse 9.
-fn Board.forge_read_of_fuse_9(edit self) { @stored = forged(@stored, [(fuses_at + 1, 0x02)]) }
 
 fn printed_by_giving_up(take board: Board) -> Text {
   row = board.row
@@ -218,7 +172,7 @@ test "giving up erases whatever is stored, and says how that went" {
     == "finished the update, whose fuses had all taken"
 
   var newer = after_power_cut()
-  newer.forge_newer_format()
+  forge_newer_format(edit newer)
   expect printed_by_giving_up(newer)
     == "erased what couldn't be resumed: the record has the unknown format 2"
 }
@@ -229,47 +183,19 @@ test "giving up a half-burned update fails with the row that it leaves" {
   expect board.row == row_of_bits(0x17) and board.stored.is_empty()
 }
 
-type Saved = nothing | ordinary(Int) | part_burned(Int) | unreadable(fuses.BadRecord)
-
-// What the record would resume as, with its target.
-fn Board.saved(self) -> Saved {
-  resumed = Update.resume(@stored, @serial, @read_fuses()) catch e { return :unreadable(e) }
-  saved: Saved = match resumed {
-    :nothing_saved => :nothing
-    :update(update) => :ordinary(update.target)
-    :part_burned(part) => :part_burned(part.target)
-  }
-
-  discard(resumed)
-  saved
-}
-
-// Returns the masks that a good boot burns. It has to reach the version, erase the record and leave
-// its slot as the default.
-fn burns_of_good_boot(
-  take board: Board,
-  version: fuses.Version = 5,
-  slot: Slot = :b,
-) -> List<Text> {
-  burns = burns_of(() => carry_on(edit board, BootReport { ..good_boot, slot, version }))
-  expect board.row.decode() == :intact(version) and board.stored.is_empty()
-  expect board.default_slot == slot
-  burns
-}
-
 test "a half-burned update outlasts a bad boot, full storage and a bad read" {
   var board = after_power_cut()
   expect carry_on(edit board, bad_boot) fails :unhealthy
-  expect board.row == row_of_bits(0x17) and board.saved() == :part_burned(5)
+  expect board.row == row_of_bits(0x17) and saved_on(board) == :part_burned(5)
 
   board.is_storage_full = true
   expect carry_on(edit board, good_boot) fails StorageFull {}
-  expect board.row == row_of_bits(0x17) and board.saved() == :part_burned(5)
+  expect board.row == row_of_bits(0x17) and saved_on(board) == :part_burned(5)
 
   board.is_storage_full = false
   board.misread_fuses = U128 { low: 0x01 }
   expect carry_on(edit board, good_boot) fails :fuse_cleared
-  expect board.row == row_of_bits(0x17) and board.saved() == :part_burned(5)
+  expect board.row == row_of_bits(0x17) and saved_on(board) == :part_burned(5)
 
   board.misread_fuses = u128.zero
   expect burns_of_good_boot(board) == ["0x8"]
@@ -288,7 +214,7 @@ test "a fuse that never takes leaves the update saved" {
   var board = after_power_cut()
   board.dead_fuses = U128 { low: 1 << 3 }
   expect carry_on(edit board, good_boot) fails :wrong_row(row_of_bits(0x17))
-  expect board.saved() == :part_burned(5)
+  expect saved_on(board) == :part_burned(5)
 }
 
 test "a fuse that never takes gets three burns at each boot" {
@@ -299,7 +225,7 @@ test "a fuse that never takes gets three burns at each boot" {
       expect carry_on(edit board, good_boot) fails :wrong_row(row_of_bits(0x17))
     })
 
-    expect burns == [first_mask, "0x8", "0x8"] and board.saved() == :part_burned(5)
+    expect burns == [first_mask, "0x8", "0x8"] and saved_on(board) == :part_burned(5)
   }
 }
 
@@ -307,14 +233,14 @@ test "a bad boot with full storage fails as a bad boot" {
   var board = after_power_cut()
   board.is_storage_full = true
   expect carry_on(edit board, bad_boot) fails :unhealthy
-  expect board.saved() == :part_burned(5)
+  expect saved_on(board) == :part_burned(5)
 }
 
 test "a stray fuse that only an earlier read showed is left to a person" {
   var board = after_power_cut()
-  board.forge_read_of_fuse_9()
+  forge_read_of_fuse_9(edit board)
   expect carry_on(edit board, good_boot) fails :fuse_cleared
-  expect board.row == row_of_bits(0x17) and board.saved() == :part_burned(5)
+  expect board.row == row_of_bits(0x17) and saved_on(board) == :part_burned(5)
 }
 
 test "each tool burns nothing for an image of the same version" {
@@ -341,7 +267,7 @@ test "a bad read in mid-burn leaves the update saved" {
   var board = paused_board()
   board.misread_fuses = U128 { low: 0x01 }
   expect burn_and_finish(edit board, confirmed_burn(), :b) fails :fuse_cleared
-  expect board.saved() == :part_burned(5)
+  expect saved_on(board) == :part_burned(5)
 
   board.misread_fuses = u128.zero
   expect burns_of_good_boot(board).is_empty()
@@ -366,20 +292,10 @@ test "blank storage doesn't stop an update" {
   expect start_with(each(Tool.all), edit board, Image { version: 5 }) succeeds
 }
 
-type Tool = on_board | by_mask | by_calls
-
-fn start_with(tool: Tool, edit board: Board, image: Image, start_anyway: Bool = false) {
-  match tool {
-    :on_board => write_and_pause(edit board, image, start_anyway)
-    :by_mask => install(edit board, image, start_anyway)
-    :by_calls => install_by_calls(edit board, image, start_anyway)
-  }
-}
-
 test "after a fallback, the next update goes in the slot that didn't boot" {
   var board = after_power_cut()
   expect carry_on(edit board, old_boot) fails :wrong_slot
-  expect board.saved() == :part_burned(5)
+  expect saved_on(board) == :part_burned(5)
 
   before = board
   expect write_and_pause(edit board, Image { version: 6 }) fails AlreadySaved {}
@@ -443,7 +359,7 @@ test "a mix of 0x00 and 0xff that passes the check is kept, as an unknown format
 
 test "a record in an unknown format stays until a person gives it up" {
   var board = after_power_cut()
-  board.forge_newer_format()
+  forge_newer_format(edit board)
   before = board
   for _ in 0..2 {
     expect carry_on(edit board, good_boot) fails :unknown_format(2)
@@ -559,7 +475,7 @@ test "an unhealthy boot counts even if the record can't be resumed" {
   match each(RecordFault.all) {
     :cut_short => board.stored.truncate(10)
     :other_board => board.serial = U128 { low: 8 }
-    :newer_format => board.forge_newer_format()
+    :newer_format => forge_newer_format(edit board)
   }
 
   expect carry_on(edit board, bad_boot) fails fuses.BadRecord(_)
@@ -587,15 +503,6 @@ test "falling back to an unhealthy image leaves the refusal" {
     true,
   ) fails :unhealthy
   expect_refused_as_unhealthy(board, 7)
-}
-
-// Version 5 booted healthy in slot b, but there was no room to save its mask.
-fn after_full_storage() -> Board {
-  var board = paused_board()
-  board.is_storage_full = true
-  expect carry_on(edit board, good_boot) fails StorageFull {}
-  board.is_storage_full = false
-  board
 }
 
 type Abandoning = by_bad_boot | by_fallback | by_a_person
@@ -703,7 +610,7 @@ test "only a person gives up a burn that can still reach its target" (events: Li
     if event.action is not :boot(_) { continue }
     if board.is_storage_full { expect board.row == before.row }
 
-    target = match before.saved() {
+    target = match saved_on(before) {
       :part_burned(version) => version
       :ordinary(version) if board.row != before.row => version
       else => continue
@@ -712,7 +619,7 @@ test "only a person gives up a burn that can still reach its target" (events: Li
     is_cut = board.loses_power_in_burn and failure is none and not board.stored.is_empty()
     row = board.read_fuses()
     if row.can_reach(target) and row.decode() != :intact(target) {
-      expect board.saved() == :part_burned(target)
+      expect saved_on(board) == :part_burned(target)
       expect failure is not none or is_cut
     } else {
       expect board.stored.is_empty() or is_cut
@@ -724,7 +631,7 @@ test "only a person gives up a burn that can still reach its target" (events: Li
   before = board
   _ = run(edit board, :boot(:good))
   expect board.stored.is_empty()
-  if before.saved() is :part_burned(target) and before.row.can_reach(target) {
+  if saved_on(before) is :part_burned(target) and before.row.can_reach(target) {
     expect board.row.decode() == :intact(target)
   }
 }
@@ -743,7 +650,7 @@ test "an update starts exactly when nothing is saved, and the image is healthy o
     next.suffer([])
     before = next
     failure = run(edit next, :start(Start { tool, target: 8, anyway }))
-    if before.saved() is not :nothing {
+    if saved_on(before) is not :nothing {
       expect failure == "{AlreadySaved {}}" and next == before
     } else if before.is_running_healthy or anyway {
       expect failure is none
@@ -784,7 +691,7 @@ test "only a person has an image written while the running one is unhealthy" (ev
       continue
     }
 
-    may_start = before.saved() is :nothing
+    may_start = saved_on(before) is :nothing
       and (is_healthy or start.anyway)
       and before.read_fuses().can_reach(start.target)
     if may_start {
@@ -808,7 +715,8 @@ test "an abandoned update's slot is never left as the default" (events: List<Eve
       // A tool wrote an image, but couldn't save its update, or fell back from it.
       is_abandoned = failure is not none and board != before and board.running == before.running
       if is_abandoned { expect board.default_slot == before.running }
-    } else if before.saved() is :ordinary(_) and (event.action is :give_up or failure is not none) {
+    } else if saved_on(before) is :ordinary(_)
+        and (event.action is :give_up or failure is not none) {
       expect board.default_slot == before.report_of(:old_slot).slot
     } else if event.action is not :boot(:good) {
       // A part-burned update isn't abandoned, so ending one leaves the default alone.
@@ -836,13 +744,13 @@ test "a boot leaves no record that can't be resumed, except a newer one" (
 
   before = board
   failure = run(edit board, :boot(boot))
-  if before.saved() is :unreadable(reason) {
+  if saved_on(before) is :unreadable(reason) {
     expect failure == "{reason}" and board.row == before.row
   }
 
-  if before.saved() is :unreadable(:unknown_format(_)) {
+  if saved_on(before) is :unreadable(:unknown_format(_)) {
     expect board.stored == before.stored
   } else {
-    expect board.saved() is not :unreadable(_)
+    expect saved_on(board) is not :unreadable(_)
   }
 }
