@@ -113,7 +113,7 @@ pub fn give_up(edit board: Board) {
   Console.print("  {outcome}")
 }
 
-pub fn burn_and_finish(edit board: Board, take burn: Burn, new_slot: Slot) {
+fn burn_and_finish(edit board: Board, take burn: Burn, new_slot: Slot) {
   // Switch slots first, since the boot loader may reject the old image once a fuse is burned.
   board.default_slot = new_slot
   var refusal: Refusal? = none
