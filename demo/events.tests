@@ -6,7 +6,7 @@ import /tests/plain { forged }
 import ./board { Board, Image }
 import ./common { AlreadySaved, RunningUnhealthy }
 import ./helpers {
-  Tool, after_full_storage, after_power_cut, saved_on, paused_board, spare_at, start_with,
+  Tool, after_full_storage, after_power_cut, paused_board, saved_on, spare_at, start_with,
   target_at,
 }
 import ./on_board { carry_on, give_up }

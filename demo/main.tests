@@ -1,13 +1,5 @@
-import fuses { BootReport, Slot }
 import system { FakeLog, FakeStdout }
-import /tests/plain { at_version, row_of_bits }
-import /tests/tool { good_boot, version_3 }
-import ./common { AlreadySaved, RunningUnhealthy }
-import ./helpers {
-  Tool, after_full_storage, after_power_cut, bad_boot, burns_of, burns_of_good_boot,
-  forge_newer_format, healthy_board, saved_on, old_boot, paused_board, printed_by, start_with,
-}
-import ./on_board { give_up }
+import ./helpers { printed_by }
 
 with Console = FakeStdout.new(), Log = FakeLog.new()
 
@@ -51,275 +43,4 @@ test "the demo burns for the good images, and for no others" {
     "  burn 6 fuses from fuse 64",
     "  now version 70, running slot b",
   ]
-}
-
-test "the tool that burns masks stops after three burns, if a fuse never takes" {
-  var board = healthy_board()
-  board.dead_fuses = U128 { low: 1 << 3 }
-  burns = burns_of(() => {
-    expect install(edit board, Image { version: 5 }) fails :wrong_row(row_of_bits(0x17))
-  })
-
-  expect burns == ["0x18", "0x8", "0x8"]
-  expect board.stored.is_empty() and board.running == :b and board.default_slot == :b
-}
-
-test "the tool that uses the driver burns just the weak fuses again" {
-  var board = Board { row: version_3, weak_fuses: U128 { low: (1 << 28) | (1 << 30) } }
-  expect printed_by(() => install_by_calls(edit board, Image { version: 33 })) == [
-    "  burn 29 fuses from fuse 3",
-    "  burn 1 fuse from fuse 28",
-    "  burn 1 fuse from fuse 30",
-    "  burn 1 fuse from fuse 32",
-  ]
-  expect board.row.decode() == :intact(33) and board.default_slot == :b
-}
-
-test "the tool that uses the driver doesn't go on past fuses that never take" {
-  var board = Board { row: at_version(30), dead_fuses: U128 { low: 0xff_ffff << 40 } }
-  printed = printed_by(() => {
-    expect install_by_calls(edit board, Image { version: 70 }) fails :wrong_row(at_version(40))
-  })
-
-  expect printed == [
-    "  burn 2 fuses from fuse 30",
-    "  burn 32 fuses from fuse 32",
-    "  burn 24 fuses from fuse 40",
-    "  burn 24 fuses from fuse 40",
-    "  burn 24 fuses from fuse 40",
-  ]
-  expect board.row.decode() == :intact(40)
-}
-
-test "driver calls get as far as the first dead fuse, and into no later word" (
-  ends: (fuses.Version, fuses.Version),
-  weak: List<fuses.Position>,
-  dead: List<fuses.Position>,
-) {
-  from = min(ends.0, ends.1)
-  target = max(ends.0, ends.1)
-  var board = Board {
-    row: at_version(from),
-    weak_fuses: plain.row_of(weak).bits,
-    dead_fuses: plain.row_of(dead).bits,
-  }
-
-  if dead.filter(fuse => from <= fuse < target).min() is some(stop) {
-    expect install_by_calls(edit board, Image { version: target }) fails :wrong_row(_)
-    expect (plain.lowest_gap(board.row) else board.row.lowest_reachable()) == stop
-    expect plain.burned_in(board.row.bits).all(fuse => fuse / 32 <= stop / 32)
-  } else {
-    install_by_calls(edit board, Image { version: target })
-    expect board.row == at_version(target)
-  }
-}
-
-test "each tool burns nothing for an image of the same version" {
-  var board = healthy_board()
-  tool = each(Tool.all)
-  printed = printed_by(() => {
-    start_with(tool, edit board, Image { version: 3 })
-    if tool is :on_board { carry_on(edit board, BootReport { ..good_boot, version: 3 }) }
-  })
-
-  expect not printed.any(line => line.starts_with("  burn"))
-  expect board.images.get(:b) == Image { version: 3 } and board.default_slot == :b
-  expect board.row == version_3 and board.stored.is_empty()
-}
-
-test "each tool burns a whole row of weak fuses" {
-  var board = Board { row: at_version(0), weak_fuses: u128.max_value }
-  start_with(each(Tool.all), edit board, Image { version: 128 })
-  carry_on(edit board, BootReport { ..good_boot, version: 128 })
-  expect board.row == at_version(128) and board.stored.is_empty()
-}
-
-test "no tool starts an update over a half-burned one" {
-  before = after_power_cut()
-  var board = copy before
-  expect start_with(each(Tool.all), edit board, Image { version: 6 }) fails AlreadySaved {}
-  expect board == before
-}
-
-test "blank storage doesn't stop an update" {
-  var board = Board { row: version_3, stored: List.filled(each(1, 64), each(u8(0x00), 0xff)) }
-  expect start_with(each(Tool.all), edit board, Image { version: 5 }) succeeds
-}
-
-test "after a fallback, the next update goes in the slot that didn't boot" {
-  var board = after_power_cut()
-  expect carry_on(edit board, old_boot) fails :wrong_slot
-  expect saved_on(board) == :part_burned(5)
-
-  before = board
-  expect write_and_pause(edit board, Image { version: 6 }) fails AlreadySaved {}
-  expect board == before
-
-  expect give_up(edit board) fails :wrong_row(row_of_bits(0x17))
-  expect board.stored.is_empty()
-
-  write_and_pause(edit board, Image { version: 6 })
-  expect board.images.get(:a) == Image { version: 3 }
-  expect board.images.get(:b) == Image { version: 6 } and board.default_slot == :a
-  expect burns_of_good_boot(board, 6) == ["0x28"]
-}
-
-// Version 5 booted unhealthy in slot b, and was abandoned.
-fn after_bad_update() -> Board {
-  var board = paused_board()
-  expect carry_on(edit board, bad_boot) fails :unhealthy
-  board
-}
-
-test "after a bad update, no tool overwrites the healthy image" {
-  before = after_bad_update()
-  var board = copy before
-  expect start_with(each(Tool.all), edit board, Image { version: 6 }) fails RunningUnhealthy(reason)
-    and "{reason}" == "the running image isn't healthy, so boot the other slot, or start anyway"
-  expect board.images.get(:a) == Image { version: 3 } and board.default_slot == :a
-  expect board.row == version_3 and board.stored.is_empty() and board == before
-}
-
-fn expect_refused_as_unhealthy(before: Board, version: Int) {
-  var board = copy before
-  for tool in Tool.all {
-    expect start_with(tool, edit board, Image { version }) fails RunningUnhealthy {}
-    expect board == before
-  }
-}
-
-test "a boot of an unexpected version abandons the update, and its health still counts" {
-  var board = paused_board()
-  boot = BootReport { slot: :b, version: 6, is_healthy: each(false, true) }
-  expect carry_on(edit board, boot) fails :wrong_image(6)
-  expect board.stored.is_empty() and board.default_slot == :a
-
-  if boot.is_healthy {
-    write_and_pause(edit board, Image { version: 7 })
-    expect board.images.get(:a) == Image { version: 7 }
-  } else {
-    expect_refused_as_unhealthy(board, 7)
-  }
-}
-
-test "a healthy boot of either slot lifts the refusal" {
-  var board = after_bad_update()
-  (boot, spare) = each((old_boot, Slot.b), (good_boot, Slot.a))
-  carry_on(edit board, boot)
-  write_and_pause(edit board, Image { version: 6 })
-  expect board.images.get(spare) == Image { version: 6 }
-  expect board.images.get(boot.slot) == Image { version: boot.version }
-  expect burns_of_good_boot(board, 6, spare) == ["0x38"]
-}
-
-test "a person can start anyway, for that one update" {
-  var board = after_bad_update()
-  write_and_pause(edit board, Image { version: 6 }, start_anyway: true)
-  expect board.images.get(:a) == Image { version: 6 } and board.default_slot == :b
-  expect burns_of_good_boot(board, 6, :a) == ["0x38"]
-
-  expect carry_on(edit board, BootReport {
-    slot: :a,
-    version: 6,
-    is_healthy: false,
-  }) fails :unhealthy
-
-  expect board.row == version_3 and board.stored.is_empty() and board.default_slot == :b
-  expect_refused_as_unhealthy(board, 7)
-}
-
-test "an unhealthy boot with nothing saved stops the next update" {
-  var board = paused_board()
-  carry_on(edit board, good_boot)
-  printed = printed_by(() => {
-    carry_on(edit board, bad_boot)
-    expect_refused_as_unhealthy(board, 6)
-    install_by_calls(edit board, Image { version: 6 }, start_anyway: true)
-  })
-
-  expect printed == ["  booted slot b: no update is saved", "  burn 1 fuse from fuse 5"]
-  expect board.images.get(:a) == Image { version: 6 }
-
-  start_with(each(Tool.all), edit board, Image { version: 7 })
-  expect board.images.get(:b) == Image { version: 7 }
-}
-
-test "a saved update is reported first, then an unhealthy image, then a bad target" {
-  var board = after_power_cut()
-  expect carry_on(edit board, bad_boot) fails :unhealthy
-  tool = each(Tool.all)
-  expect start_with(tool, edit board, Image { version: 6 }, each(false, true)) fails AlreadySaved {}
-
-  expect give_up(edit board) fails :wrong_row(row_of_bits(0x17))
-  expect board.default_slot == :b
-  for version in [2, 6, 129] { expect_refused_as_unhealthy(board, version) }
-
-  before = board
-  expect start_with(tool, edit board, Image { version: 2 }, true) fails :too_low(2, 5)
-  expect start_with(tool, edit board, Image { version: 129 }, true) fails :too_high(129)
-  expect board == before
-}
-
-type RecordFault = cut_short | other_board | newer_format
-
-test "an unhealthy boot counts even if the record can't be resumed" {
-  var board = paused_board()
-  match each(RecordFault.all) {
-    :cut_short => board.stored.truncate(10)
-    :other_board => board.serial = U128 { low: 8 }
-    :newer_format => forge_newer_format(edit board)
-  }
-
-  expect carry_on(edit board, bad_boot) fails fuses.BadRecord(_)
-  give_up(edit board)
-  expect_refused_as_unhealthy(board, 6)
-}
-
-test "falling back to a healthy image causes no refusal" {
-  var board = healthy_board()
-  tool = each(Tool.by_mask, Tool.by_calls)
-  expect start_with(tool, edit board, Image { version: 5, is_healthy: false }) fails :unhealthy
-  expect board.running == :a
-
-  expect printed_by(() => install(edit board, Image { version: 6 })) == ["  burning 0x38"]
-  expect board.images.get(:b) == Image { version: 6 }
-}
-
-test "falling back to an unhealthy image leaves the refusal" {
-  var board = after_bad_update()
-  tool = each(Tool.by_mask, Tool.by_calls)
-  expect start_with(
-    tool,
-    edit board,
-    Image { version: 6, is_healthy: false },
-    true,
-  ) fails :unhealthy
-  expect_refused_as_unhealthy(board, 7)
-}
-
-type Abandoning = by_bad_boot | by_fallback | by_a_person
-
-test "an update goes to the slot that isn't running, even just after another was abandoned" {
-  var board = after_full_storage()
-  give_up(edit board)
-  expect board.default_slot == :a
-
-  has_booted_again = each(false, true)
-  if has_booted_again { carry_on(edit board, old_boot) }
-  write_and_pause(edit board, Image { version: 6 })
-  spare: Slot = if has_booted_again { :b } else { :a }
-  expect board.images.get(spare) == Image { version: 6 } and board.default_slot == spare.other()
-}
-
-test "an update that's abandoned after a healthy boot doesn't stay the default" {
-  var board = after_full_storage()
-  expect burns_of_good_boot(board) == ["0x18"]
-
-  match each(Abandoning.all) {
-    :by_bad_boot => expect carry_on(edit board, bad_boot) fails :unhealthy
-    :by_fallback => expect carry_on(edit board, old_boot) fails :wrong_slot
-    :by_a_person => give_up(edit board)
-  }
-
-  expect board.row == version_3 and board.stored.is_empty() and board.default_slot == :a
 }

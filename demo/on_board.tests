@@ -5,7 +5,7 @@ import /tests/tool { confirmed_burn, good_boot, version_3 }
 import ./common { AlreadySaved }
 import ./helpers {
   Tool, after_power_cut, bad_boot, burns_of, burns_of_good_boot, forge_newer_format,
-  forge_read_of_fuse_9, healthy_board, saved_on, old_boot, paused_board, printed_by, start_with,
+  forge_read_of_fuse_9, healthy_board, old_boot, paused_board, printed_by, saved_on, start_with,
 }
 
 with Console = FakeStdout.new()
