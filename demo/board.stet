@@ -5,16 +5,25 @@ import u128 { U128 }
 pub data Image { version: Int, is_healthy: Bool = true }
 
 pub data Board {
+  // The hardware and the boot loader hold these.
   row: Row,
-  running: Slot = :a,  // The slot that the latest boot ran.
-  is_running_healthy: Bool = true,  // What that boot reported. It's no part of the record.
-  default_slot: Slot = :a,  // The boot loader tries this first, but may fall back to the other.
-  weak_fuses: U128 = u128.zero,  // These only take the second time that they're burned.
-  dead_fuses: U128 = u128.zero,  // These never take.
-  misread_fuses: U128 = u128.zero,  // These read as unburned, even if they're burned.
-  images: Map<Slot, Image> = Map(),
   serial: U128 = U128 { low: 7 },
-  stored: List<u8> = [],  // This survives a reboot or a power cut.
+  images: Map<Slot, Image> = Map(),
+  default_slot: Slot = :a,  // The boot loader tries this first, but may fall back to the other.
+
+  // A real tool has to keep these somewhere that survives a reboot or a power cut.
+  stored: List<u8> = [],
+  running: Slot = :a,               // The slot that the latest boot ran.
+  is_running_healthy: Bool = true,  // What that boot reported. It's no part of the record.
+
+  troubles: Troubles = Troubles {},
+}
+
+// What the simulation makes go wrong. A real tool has nothing like this.
+pub data Troubles {
+  weak_fuses: U128 = u128.zero,     // These only take the second time that they're burned.
+  dead_fuses: U128 = u128.zero,     // These never take.
+  misread_fuses: U128 = u128.zero,  // These read as unburned, even if they're burned.
   is_storage_full: Bool = false,
   loses_power_in_burn: Bool = false,
 }
@@ -25,7 +34,9 @@ StorageFull is Shown {
   fn text(self) -> Text { "there's no room to store the record" }
 }
 
-pub fn Board.read_fuses(self) -> Row { Row { bits: @row.bits.bit_and(@misread_fuses.bit_not()) } }
+pub fn Board.read_fuses(self) -> Row {
+  Row { bits: @row.bits.bit_and(@troubles.misread_fuses.bit_not()) }
+}
 
 pub fn Board.write_image(edit self, slot: Slot, image: Image, start_anyway: Bool) {
   proved require slot != @running
@@ -49,8 +60,9 @@ pub fn Board.try_spare(edit self) -> BootReport {
 }
 
 pub fn Board.burn(edit self, mask: U128) {
-  @row = @row.after_burning(mask.bit_and(@weak_fuses.bit_or(@dead_fuses).bit_not()))
-  @weak_fuses = @weak_fuses.bit_and(mask.bit_not())
+  wont_take = @troubles.weak_fuses.bit_or(@troubles.dead_fuses)
+  @row = @row.after_burning(mask.bit_and(wont_take.bit_not()))
+  @troubles.weak_fuses = @troubles.weak_fuses.bit_and(mask.bit_not())
 }
 
 // The fuse driver, which takes no mask.
@@ -65,7 +77,7 @@ pub fn Board.burn_fuses(edit self, first_fuse: Int, count: Int) {
 
 // A real board has to replace the old record in one step, or a power cut could damage both.
 pub fn Board.store(edit self, record: [u8]) {
-  if @is_storage_full { fail StorageFull {} }
+  if @troubles.is_storage_full { fail StorageFull {} }
   @stored = copy record
 }
 

@@ -4,6 +4,7 @@ import system { FakeStdout }
 import u128 { U128 }
 import /tests/plain { at_version, row_of_bits }
 import /tests/tool { good_boot, version_3 }
+import ./board { Troubles }
 import ./helpers {
   Tool, after_full_storage, after_power_cut, bad_boot, burns_of_good_boot, forge_newer_format,
   healthy_board, old_boot, paused_board, printed_by, saved_on, start_with,
@@ -32,7 +33,7 @@ test "each tool burns nothing for an image of the same version" {
 }
 
 test "each tool burns a whole row of weak fuses" {
-  var board = Board { row: at_version(0), weak_fuses: u128.max_value }
+  var board = Board { row: at_version(0), troubles: Troubles { weak_fuses: u128.max_value } }
   start_with(each(Tool.all), edit board, Image { version: 128 })
   carry_on(edit board, BootReport { ..good_boot, version: 128 })
   expect board.row == at_version(128) and board.stored.is_empty()

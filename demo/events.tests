@@ -1,9 +1,8 @@
 // These tests take a board through any events, and check a rule at each one.
 import fuses { BootReport, Slot }
 import system { FakeStdout }
-import u128
 import /tests/plain { forged }
-import ./board { Board, Image }
+import ./board { Board, Image, Troubles }
 import ./common { AlreadySaved, RunningUnhealthy }
 import ./helpers {
   Tool, after_full_storage, after_power_cut, paused_board, saved_on, spare_at, start_with,
@@ -35,7 +34,7 @@ test "only a person gives up a burn that can still reach its target" (events: Li
     before = board
     failure = run(edit board, event.action)
     if event.action is not :boot(_) { continue }
-    if board.is_storage_full { expect board.row == before.row }
+    if board.troubles.is_storage_full { expect board.row == before.row }
 
     target = match saved_on(before) {
       :part_burned(version) => version
@@ -43,7 +42,7 @@ test "only a person gives up a burn that can still reach its target" (events: Li
       else => continue
     }
 
-    is_cut = board.loses_power_in_burn and failure is none and not board.stored.is_empty()
+    is_cut = board.troubles.loses_power_in_burn and failure is none and not board.stored.is_empty()
     row = board.read_fuses()
     if row.can_reach(target) and row.decode() != :intact(target) {
       expect saved_on(board) == :part_burned(target)
@@ -155,7 +154,7 @@ test "a boot leaves no record that can't be resumed, except a newer one" (
   is_storage_full: Bool,
 ) {
   var board = any_first_board()
-  board.is_storage_full = is_storage_full
+  board.troubles.is_storage_full = is_storage_full
   match spoiling {
     :change(at, byte) => board.stored[at] = byte
     :forge(at, byte) => board.stored = forged(board.stored, [(at, byte)])
@@ -181,22 +180,14 @@ fn any_first_board() -> Board {
 }
 
 fn Board.suffer(edit self, troubles: [Trouble]) {
-  self = Board {
-    ..self,
-    weak_fuses: u128.zero,
-    dead_fuses: u128.zero,
-    misread_fuses: u128.zero,
-    is_storage_full: false,
-    loses_power_in_burn: false,
-  }
-
+  @troubles = Troubles {}
   for trouble in troubles {
     match trouble {
-      :full_storage => @is_storage_full = true
-      :power_cut => @loses_power_in_burn = true
-      :weak(fuse) => @weak_fuses.low |= 1 << fuse
-      :dead(fuse) => @dead_fuses.low |= 1 << fuse
-      :misread(fuse) => @misread_fuses.low |= 1 << fuse
+      :full_storage => @troubles.is_storage_full = true
+      :power_cut => @troubles.loses_power_in_burn = true
+      :weak(fuse) => @troubles.weak_fuses.low |= 1 << fuse
+      :dead(fuse) => @troubles.dead_fuses.low |= 1 << fuse
+      :misread(fuse) => @troubles.misread_fuses.low |= 1 << fuse
       :stray(fuse) => @row.bits.low |= 1 << fuse
     }
   }

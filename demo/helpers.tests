@@ -26,10 +26,10 @@ pub fn paused_board() -> Board {
 // The burn from version 3 to version 5 stopped with the row at `bits`.
 pub fn after_power_cut(bits: u64 = 0x17) -> Board {
   var board = paused_board()
-  board.loses_power_in_burn = true
-  board.weak_fuses = U128 { low: 0x1f & ~bits }
+  board.troubles.loses_power_in_burn = true
+  board.troubles.weak_fuses = U128 { low: 0x1f & ~bits }
   carry_on(edit board, good_boot)
-  board.loses_power_in_burn = false
+  board.troubles.loses_power_in_burn = false
   expect board.row == row_of_bits(bits) and board.default_slot == :b
   board
 }
@@ -37,9 +37,9 @@ pub fn after_power_cut(bits: u64 = 0x17) -> Board {
 // Version 5 booted healthy in slot b, but there was no room to save its mask.
 pub fn after_full_storage() -> Board {
   var board = paused_board()
-  board.is_storage_full = true
+  board.troubles.is_storage_full = true
   expect carry_on(edit board, good_boot) fails StorageFull {}
-  board.is_storage_full = false
+  board.troubles.is_storage_full = false
   board
 }
 

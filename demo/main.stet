@@ -2,7 +2,7 @@
 // on_board.stet, with what they share in common.stet. This file and board.stet are only for show.
 import fuses { Row }
 import u128 { U128 }
-import ./board { Board, Image }
+import ./board { Board, Image, Troubles }
 import ./on_board { carry_on, write_and_pause }
 import ./remote { install, install_by_calls }
 
@@ -37,13 +37,13 @@ fn show_on_board(title: Str, take board: Board) {
   for _ in 0..2 {
     carry_on(edit board, report) catch e { Console.print("  failed: {e}") }
     Console.print("  now {describe(board.row)}, running slot {board.running.name}")
-    board.loses_power_in_burn = false
+    board.troubles.loses_power_in_burn = false
   }
 }
 
 fn main() {
   version_3 = Row { bits: U128 { low: 0b111 } }
-  var board = Board { row: version_3, weak_fuses: U128 { low: 1 << 6 } }
+  var board = Board { row: version_3, troubles: Troubles { weak_fuses: U128 { low: 1 << 6 } } }
   show_install("A good update", edit board, Image { version: 5 })
   show_install("An unhealthy image", edit board, Image { version: 6, is_healthy: false })
   show_install("A rollback", edit board, Image { version: 4 })
@@ -57,8 +57,7 @@ fn main() {
   // Fuse 3 hasn't taken yet when the power fails.
   show_on_board("A power cut", Board {
     row: version_3,
-    weak_fuses: U128 { low: 1 << 3 },
-    loses_power_in_burn: true,
+    troubles: Troubles { weak_fuses: U128 { low: 1 << 3 }, loses_power_in_burn: true },
   })
 
   version_30 = Row { bits: U128 { low: (1 << 30) - 1 } }

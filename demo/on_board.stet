@@ -132,7 +132,7 @@ fn burn_and_finish(edit board: Board, take burn: Burn, new_slot: Slot) {
     if burn.mask == u128.zero or tries == 3 { break }
     Console.print("  burning 0x{burn.mask.hex(1)}")
     board.burn(burn.mask)
-    if board.loses_power_in_burn { return cut_power(burn) }
+    if board.troubles.loses_power_in_burn { return cut_power(burn) }
     burn.replan(board.read_fuses()) catch e { refusal = e }  // The mask is then zero.
   }
 

@@ -2,6 +2,7 @@ import system { FakeStdout }
 import u128 { U128 }
 import /tests/plain { row_of_bits }
 import /tests/tool { confirmed_burn, good_boot, version_3 }
+import ./board { Troubles }
 import ./common { AlreadySaved }
 import ./helpers {
   Tool, after_power_cut, bad_boot, burns_of, burns_of_good_boot, forge_newer_format,
@@ -13,18 +14,18 @@ with Console = FakeStdout.new()
 // An ordinary update.
 
 test "the tool on the board doesn't pause without storing" {
-  var board = Board { row: version_3, is_storage_full: true }
+  var board = Board { row: version_3, troubles: Troubles { is_storage_full: true } }
   expect write_and_pause(edit board, Image { version: 5 }) fails StorageFull {}
 }
 
 test "the tool on the board burns nothing that it can't save first" {
   var board = paused_board()
-  board.is_storage_full = true
+  board.troubles.is_storage_full = true
   record = board.stored
   expect carry_on(edit board, good_boot) fails StorageFull {}
   expect board.row == version_3 and board.stored == record
 
-  board.is_storage_full = false
+  board.troubles.is_storage_full = false
   expect burns_of_good_boot(board) == ["0x18"]
 }
 
@@ -38,7 +39,7 @@ test "after a bad boot, it abandons the update and erases it" {
 
 test "a fuse that never takes gets three burns at each boot" {
   var board = paused_board()
-  board.dead_fuses = U128 { low: 1 << 3 }
+  board.troubles.dead_fuses = U128 { low: 1 << 3 }
   for first_mask in ["0x18", "0x8"] {
     burns = burns_of(() => {
       expect carry_on(edit board, good_boot) fails :wrong_row(row_of_bits(0x17))
@@ -50,11 +51,11 @@ test "a fuse that never takes gets three burns at each boot" {
 
 test "a bad read in mid-burn leaves the update saved" {
   var board = paused_board()
-  board.misread_fuses = U128 { low: 0x01 }
+  board.troubles.misread_fuses = U128 { low: 0x01 }
   expect burn_and_finish(edit board, confirmed_burn(), :b) fails :fuse_cleared
   expect saved_on(board) == :part_burned(5)
 
-  board.misread_fuses = u128.zero
+  board.troubles.misread_fuses = u128.zero
   expect burns_of_good_boot(board).is_empty()
 }
 
@@ -72,29 +73,29 @@ test "a half-burned update outlasts a bad boot, full storage and a bad read" {
   expect carry_on(edit board, bad_boot) fails :unhealthy
   expect board.row == row_of_bits(0x17) and saved_on(board) == :part_burned(5)
 
-  board.is_storage_full = true
+  board.troubles.is_storage_full = true
   expect carry_on(edit board, good_boot) fails StorageFull {}
   expect board.row == row_of_bits(0x17) and saved_on(board) == :part_burned(5)
 
-  board.is_storage_full = false
-  board.misread_fuses = U128 { low: 0x01 }
+  board.troubles.is_storage_full = false
+  board.troubles.misread_fuses = U128 { low: 0x01 }
   expect carry_on(edit board, good_boot) fails :fuse_cleared
   expect board.row == row_of_bits(0x17) and saved_on(board) == :part_burned(5)
 
-  board.misread_fuses = u128.zero
+  board.troubles.misread_fuses = u128.zero
   expect burns_of_good_boot(board) == ["0x8"]
 }
 
 test "a bad boot with full storage fails as a bad boot" {
   var board = after_power_cut()
-  board.is_storage_full = true
+  board.troubles.is_storage_full = true
   expect carry_on(edit board, bad_boot) fails :unhealthy
   expect saved_on(board) == :part_burned(5)
 }
 
 test "a fuse that never takes leaves the update saved" {
   var board = after_power_cut()
-  board.dead_fuses = U128 { low: 1 << 3 }
+  board.troubles.dead_fuses = U128 { low: 1 << 3 }
   expect carry_on(edit board, good_boot) fails :wrong_row(row_of_bits(0x17))
   expect saved_on(board) == :part_burned(5)
 }
@@ -110,14 +111,14 @@ test "a row that can't reach the target ends the update" {
   var board = after_power_cut()
   overshot = row_of_bits(0x217)
   board.row = overshot
-  board.is_storage_full = each(false, true)
+  board.troubles.is_storage_full = each(false, true)
   expect carry_on(edit board, each(good_boot, bad_boot, old_boot)) fails :wrong_row(overshot)
   expect board.row == overshot and board.stored.is_empty()
 }
 
 test "if every fuse took before the power cut, any boot finishes, but a bad one fails" {
   var board = after_power_cut(0x1f)
-  board.is_storage_full = each(false, true)
+  board.troubles.is_storage_full = each(false, true)
   expect burns_of_good_boot(board).is_empty()
   if each(true, false) {
     expect carry_on(edit board, bad_boot) fails :unhealthy
