@@ -25,8 +25,10 @@ pub data Troubles {
   dead_fuses: U128 = u128.zero,     // These never take.
   misread_fuses: U128 = u128.zero,  // These read as unburned, even if they're burned.
   is_storage_full: Bool = false,
-  loses_power_in_burn: Bool = false,
+  power: Power = :on,  // `with_power_cut` looks after this.
 }
+
+pub type Power = on | fails_in_burn | off
 
 pub type StorageFull {}
 
@@ -60,9 +62,12 @@ pub fn Board.try_spare(edit self) -> BootReport {
 }
 
 pub fn Board.burn(edit self, mask: U128) {
+  if @troubles.power is :off { return }
+
   wont_take = @troubles.weak_fuses.bit_or(@troubles.dead_fuses)
   @row = @row.after_burning(mask.bit_and(wont_take.bit_not()))
   @troubles.weak_fuses = @troubles.weak_fuses.bit_and(mask.bit_not())
+  if @troubles.power is :fails_in_burn { @troubles.power = :off }
 }
 
 // The fuse driver, which takes no mask.
@@ -77,12 +82,34 @@ pub fn Board.burn_fuses(edit self, first_fuse: Int, count: Int) {
 
 // A real board has to replace the old record in one step, or a power cut could damage both.
 pub fn Board.store(edit self, record: [u8]) {
+  if @troubles.power is :off { return }
   if @troubles.is_storage_full { fail StorageFull {} }
   @stored = copy record
 }
 
-pub fn Board.erase_record(edit self) { @stored.clear() }
+pub fn Board.erase_record(edit self) {
+  if @troubles.power is not :off { @stored.clear() }
+}
+
+// The board's own console, for a tool that runs on it.
+pub fn Board.print(self, line: Str) {
+  if @troubles.power is not :off { Console.print(line) }
+}
 
 pub fn Board.has_record(self) -> Bool {
   @stored.any(byte => byte != 0x00) and @stored.any(byte => byte != 0xff)
+}
+
+// Runs a tool on the board, and cuts the power just after its first burn. The tool knows nothing of
+// that and runs to its end, but whatever it then burns, stores, erases, prints or fails with is
+// lost.
+pub fn Board.with_power_cut<E: Owned>(edit self, tool: fn(edit Board) fails E) fails E {
+  @troubles.power = :fails_in_burn
+  var failure: E? = none
+  tool(edit self) catch e { failure = e }
+
+  was_cut = @troubles.power is :off
+  @troubles.power = :on
+  if was_cut { return Console.print("  the power fails") }
+  if take failure is some(reason) { fail reason }
 }

@@ -22,7 +22,7 @@ type Action = boot(Boot) | start(Start) | give_up
 data Start { tool: Tool, target: Target, is_healthy: Bool = true, anyway: Bool = false }
 
 // The troubles last for that one action, except that a stray fuse stays burned.
-data Event { action: Action, troubles: List<Trouble> } where troubles.size <= 2
+data Event { action: Action, troubles: List<Trouble> = [] } where troubles.size <= 2
 
 type Offset = Int where 0 <= it < 60
 type Spoiling = change(Offset, u8) | forge(Offset, u8) | cut(Offset) | replace(List<u8>)
@@ -32,7 +32,7 @@ test "only a person gives up a burn that can still reach its target" (events: Li
   for event in events {
     board.suffer(event.troubles)
     before = board
-    failure = run(edit board, event.action)
+    failure = run(edit board, event)
     if event.action is not :boot(_) { continue }
     if board.troubles.is_storage_full { expect board.row == before.row }
 
@@ -42,7 +42,7 @@ test "only a person gives up a burn that can still reach its target" (events: Li
       else => continue
     }
 
-    is_cut = board.troubles.loses_power_in_burn and failure is none and not board.stored.is_empty()
+    is_cut = event.troubles.has(:power_cut) and failure is none and not board.stored.is_empty()
     row = board.read_fuses()
     if row.can_reach(target) and row.decode() != :intact(target) {
       expect saved_on(board) == :part_burned(target)
@@ -55,7 +55,7 @@ test "only a person gives up a burn that can still reach its target" (events: Li
   // Whatever was kept, one boot with no trouble deals with it.
   board.suffer([])
   before = board
-  _ = run(edit board, :boot(:good))
+  _ = run(edit board, Event { action: :boot(:good) })
   expect board.stored.is_empty()
   if saved_on(before) is :part_burned(target) and before.row.can_reach(target) {
     expect board.row.decode() == :intact(target)
@@ -70,12 +70,12 @@ test "an update starts exactly when nothing is saved, and the image is healthy o
   var board = any_first_board()
   for event in events {
     board.suffer(event.troubles)
-    _ = run(edit board, event.action)
+    _ = run(edit board, event)
 
     var next = copy board
     next.suffer([])
     before = next
-    failure = run(edit next, :start(Start { tool, target: 8, anyway }))
+    failure = run(edit next, Event { action: :start(Start { tool, target: 8, anyway }) })
     if saved_on(before) is not :nothing {
       expect failure == "{AlreadySaved {}}" and next == before
     } else if before.is_running_healthy or anyway {
@@ -92,7 +92,7 @@ test "no tool writes to the slot that the latest boot ran" (events: List<Event>)
     board.suffer(event.troubles)
     if event.action is :boot(boot) { booted = board.report_of(boot).slot }
     board.images.clear()  // Any image that's there afterward was written by this event.
-    _ = run(edit board, event.action)
+    _ = run(edit board, event)
     expect not board.images.has(booted)
 
     if event.action is :start(start) and start.boots_healthy() and not board.images.is_empty() {
@@ -108,7 +108,7 @@ test "only a person has an image written while the running one is unhealthy" (ev
     if event.action is :boot(boot) { is_healthy = board.report_of(boot).is_healthy }
     board.images.clear()  // Any image that's there afterward was written by this event.
     before = board
-    _ = run(edit board, event.action)
+    _ = run(edit board, event)
     :start(start) = event.action else {
       expect board.images.is_empty()
       continue
@@ -131,7 +131,7 @@ test "an abandoned update's slot is never left as the default" (events: List<Eve
   for event in events {
     board.suffer(event.troubles)
     before = board
-    failure = run(edit board, event.action)
+    failure = run(edit board, event)
     if not board.stored.is_empty() { continue }
 
     if event.action is :start(_) {
@@ -163,7 +163,7 @@ test "a boot leaves no record that can't be resumed, except a newer one" (
   }
 
   before = board
-  failure = run(edit board, :boot(boot))
+  failure = run(edit board, Event { action: :boot(boot) })
   if saved_on(before) is :unreadable(reason) {
     expect failure == "{reason}" and board.row == before.row
   }
@@ -184,7 +184,7 @@ fn Board.suffer(edit self, troubles: [Trouble]) {
   for trouble in troubles {
     match trouble {
       :full_storage => @troubles.is_storage_full = true
-      :power_cut => @troubles.loses_power_in_burn = true
+      :power_cut => {}  // `run` cuts the power, if the action is a boot.
       :weak(fuse) => @troubles.weak_fuses.low |= 1 << fuse
       :dead(fuse) => @troubles.dead_fuses.low |= 1 << fuse
       :misread(fuse) => @troubles.misread_fuses.low |= 1 << fuse
@@ -194,9 +194,11 @@ fn Board.suffer(edit self, troubles: [Trouble]) {
 }
 
 // Returns the tool's failure, if it had one.
-fn run(edit board: Board, action: Action) -> Text? {
+fn run(edit board: Board, event: Event) -> Text? {
   {
-    match action {
+    match event.action {
+      :boot(boot) if event.troubles.has(:power_cut) =>
+        board.with_power_cut(powered => carry_on(edit powered, powered.report_of(boot)))
       :boot(boot) => carry_on(edit board, board.report_of(boot))
       :start(Start { tool, target, is_healthy, anyway }) =>
         start_with(tool, edit board, Image { version: target, is_healthy }, anyway)

@@ -26,10 +26,8 @@ pub fn paused_board() -> Board {
 // The burn from version 3 to version 5 stopped with the row at `bits`.
 pub fn after_power_cut(bits: u64 = 0x17) -> Board {
   var board = paused_board()
-  board.troubles.loses_power_in_burn = true
   board.troubles.weak_fuses = U128 { low: 0x1f & ~bits }
-  carry_on(edit board, good_boot)
-  board.troubles.loses_power_in_burn = false
+  board.with_power_cut(powered => carry_on(edit powered, good_boot))
   expect board.row == row_of_bits(bits) and board.default_slot == :b
   board
 }

@@ -1,6 +1,6 @@
 // Shows the update tools at work on a simulated board. The tools to copy are in remote.stet and
 // on_board.stet, with what they share in common.stet. This file and board.stet are only for show.
-import fuses { Row }
+import fuses { BootReport, Row }
 import u128 { U128 }
 import ./board { Board, Image, Troubles }
 import ./on_board { carry_on, write_and_pause }
@@ -27,17 +27,24 @@ fn show_calls(title: Str, take board: Board, image: Image) {
 }
 
 // Updates the board to version 5, and boots the new slot twice.
-fn show_on_board(title: Str, take board: Board) {
+fn show_on_board(title: Str, take board: Board, loses_power: Bool = false) {
   Console.print("{title}, from {describe(board.row)}")
   write_and_pause(edit board, Image { version: 5 }) catch e {
     return Console.print("  failed: {e}")
   }
 
   report = board.try_spare()
-  for _ in 0..2 {
-    carry_on(edit board, report) catch e { Console.print("  failed: {e}") }
+  for has_power_cut in [loses_power, false] {
+    boot(edit board, report, has_power_cut) catch e { Console.print("  failed: {e}") }
     Console.print("  now {describe(board.row)}, running slot {board.running.name}")
-    board.troubles.loses_power_in_burn = false
+  }
+}
+
+fn boot(edit board: Board, report: BootReport, has_power_cut: Bool) {
+  if has_power_cut {
+    board.with_power_cut(powered => carry_on(edit powered, report))
+  } else {
+    carry_on(edit board, report)
   }
 }
 
@@ -55,10 +62,8 @@ fn main() {
   show_on_board("A reboot", Board { row: version_3 })
 
   // Fuse 3 hasn't taken yet when the power fails.
-  show_on_board("A power cut", Board {
-    row: version_3,
-    troubles: Troubles { weak_fuses: U128 { low: 1 << 3 }, loses_power_in_burn: true },
-  })
+  weak_fuse_3 = Troubles { weak_fuses: U128 { low: 1 << 3 } }
+  show_on_board("A power cut", Board { row: version_3, troubles: weak_fuse_3 }, loses_power: true)
 
   version_30 = Row { bits: U128 { low: (1 << 30) - 1 } }
   show_calls("An update across words", Board { row: version_30 }, Image { version: 70 })

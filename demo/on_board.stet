@@ -15,7 +15,7 @@ pub fn write_and_pause(edit board: Board, image: Image, start_anyway: Bool = fal
   update = start_and_write(edit board, image, start_anyway)
   serial = board.serial
   match update.pause(serial, record => board.store(record)) {
-    :paused => Console.print("  paused")
+    :paused => board.print("  paused")
     :not_stored(kept, reason) => {
       abandon(edit board, kept)
       fail reason
@@ -39,7 +39,7 @@ pub fn carry_on(edit board: Board, report: BootReport) {
     fail e
   }
 
-  Console.print("  booted slot {report.slot.name}: {resumed.message()}")
+  board.print("  booted slot {report.slot.name}: {resumed.message()}")
   match take resumed {
     :nothing_saved => {}
     :update(saved) => {
@@ -57,13 +57,13 @@ pub fn carry_on(edit board: Board, report: BootReport) {
     :part_burned(saved) => {
       // The fresh read may be all that shows it to be part-burned, so save that at once.
       var part = take saved
-      board.store(part.save(board.serial)) catch e { Console.print("  not saved: {e}") }
+      board.store(part.save(board.serial)) catch e { board.print("  not saved: {e}") }
       part.record_boot(report)
       row = board.read_fuses()
       match part.plan_burn(row) {
         :ready(burn) => burn_and_finish(edit board, burn, report.slot)
         :refused(refused, reason) => {
-          Console.print("  no mask: {reason}")
+          board.print("  no mask: {reason}")
           if is_settled(row, refused.target) {
             refused.finish(row) catch e {
               board.erase_record()
@@ -90,7 +90,7 @@ pub fn give_up(edit board: Board) {
 
   resumed = Update.resume(board.stored, board.serial, board.read_fuses()) catch e {
     board.erase_record()
-    return Console.print("  erased what couldn't be resumed: {e}")
+    return board.print("  erased what couldn't be resumed: {e}")
   }
 
   outcome = match take resumed {
@@ -110,7 +110,7 @@ pub fn give_up(edit board: Board) {
   }
 
   board.erase_record()
-  Console.print("  {outcome}")
+  board.print("  {outcome}")
 }
 
 fn burn_and_finish(edit board: Board, take burn: Burn, new_slot: Slot) {
@@ -125,14 +125,13 @@ fn burn_and_finish(edit board: Board, take burn: Burn, new_slot: Slot) {
         fail e
       }
 
-      Console.print("  not saved: {e}")
+      board.print("  not saved: {e}")
       break
     }
 
     if burn.mask == u128.zero or tries == 3 { break }
-    Console.print("  burning 0x{burn.mask.hex(1)}")
+    board.print("  burning 0x{burn.mask.hex(1)}")
     board.burn(burn.mask)
-    if board.troubles.loses_power_in_burn { return cut_power(burn) }
     burn.replan(board.read_fuses()) catch e { refusal = e }  // The mask is then zero.
   }
 
@@ -157,7 +156,7 @@ fn keep_for_next_boot(edit board: Board, take part: PartBurned) {
   match part.pause(serial, record => board.store(record)) {
     :paused => {}
     :not_stored(kept, reason) => {
-      Console.print("  not saved: {reason}")
+      board.print("  not saved: {reason}")
 
       // The next boot resumes from the record that's already there.
       :paused = kept.pause<StorageFull>(serial, _ => {}) else panic("nothing can fail to be stored")
@@ -169,12 +168,6 @@ fn keep_for_next_boot(edit board: Board, take part: PartBurned) {
 // once you've tried to save the latest read.
 fn let_go(take burn: Burn) {
   :paused = burn.pause<StorageFull>(u128.zero, _ => {}) else panic("nothing can fail to be stored")
-}
-
-// This is the simulation's, and not for a real tool. It loses the update and stores nothing.
-fn cut_power(take burn: Burn) {
-  let_go(burn)
-  Console.print("  the power fails")
 }
 
 // No later boot could do better, since the row reads as the target or can't reach it. Until then,
