@@ -96,10 +96,6 @@ pub fn Board.print(self, line: Str) {
   if @troubles.power is not :off { Console.print(line) }
 }
 
-pub fn Board.has_record(self) -> Bool {
-  @stored.any(byte => byte != 0x00) and @stored.any(byte => byte != 0xff)
-}
-
 // Runs a tool on the board, and cuts the power just after its first burn. The tool knows nothing of
 // that and runs to its end, but whatever it then burns, stores, erases, prints or fails with is
 // lost.

@@ -1,8 +1,11 @@
-// How every tool starts an update, and abandons one. Copy this file along with remote.stet or
+// What the tools share, such as how an update starts. Copy this file along with remote.stet or
 // on_board.stet. Only pass `start_anyway` when a person asks for it, since that update may
 // overwrite the only healthy image.
 import fuses { Slot, Update }
 import ./board { Board, Image }
+
+// A fuse that hasn't taken after this many burns may never take, so a tool stops trying.
+pub const max_tries = 3
 
 pub data AlreadySaved {}
 
@@ -23,7 +26,7 @@ RunningUnhealthy is Shown {
 // Even a tool that never saves has to look for a record, since its image and its burn would replace
 // that update's.
 pub fn start_and_write(edit board: Board, image: Image, start_anyway: Bool) -> Update {
-  if board.has_record() { fail AlreadySaved {} }
+  if not is_blank(board.stored) { fail AlreadySaved {} }
   if not (board.is_running_healthy or start_anyway) { fail RunningUnhealthy {} }
 
   var update = Update.start(board.read_fuses(), image.version, board.running)
@@ -33,6 +36,12 @@ pub fn start_and_write(edit board: Board, image: Image, start_anyway: Bool) -> U
   board.write_image(update.spare, image, start_anyway)
   update.record_written()
   update
+}
+
+// This repeats the package's rule for when `Update.resume` finds nothing saved. Asking `resume`
+// itself would give back an update that had to be ended or paused.
+fn is_blank(stored: [u8]) -> Bool {
+  stored.all(byte => byte == 0x00) or stored.all(byte => byte == 0xff)
 }
 
 // The update's slot may be the default by now, if it booted healthy once. Call this before erasing

@@ -14,6 +14,7 @@ import ./remote { install, install_by_calls }
 
 with Console = FakeStdout.new()
 
+type StoredByte = u8 where it <= 0x01 or it == 0xff
 type RecordFault = cut_short | other_board | newer_format
 type Abandoning = by_bad_boot | by_fallback | by_a_person
 
@@ -51,6 +52,11 @@ test "no tool starts an update over a half-burned one" {
 test "blank storage doesn't stop an update" {
   var board = Board { row: version_3, stored: List.filled(each(1, 64), each(u8(0x00), 0xff)) }
   expect start_with(each(Tool.all), edit board, Image { version: 5 }) succeeds
+}
+
+test "storage counts as blank exactly when it resumes as nothing saved" (bytes: List<StoredByte>) {
+  board = Board { row: version_3, stored: bytes.map(byte => u8(byte)) }
+  expect is_blank(board.stored) == (saved_on(board) is :nothing)
 }
 
 // Starting while the running image is unhealthy.

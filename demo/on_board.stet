@@ -2,8 +2,11 @@
 // Start yours from `write_and_pause`, `carry_on` and `give_up`.
 import fuses { BootReport, Burn, Misburn, PartBurned, Refusal, Resumed, Row, Slot, Update }
 import u128
-import ./board { Board, Image, StorageFull }
-import ./common { abandon, no_abandoned_slot_is, start_and_write }
+import ./board { Board, Image }
+import ./common { abandon, max_tries, no_abandoned_slot_is, start_and_write }
+
+// An update that may have burned fuses, and so can only be finished or paused.
+type Burning = planned(Burn) | part_burned(PartBurned)
 
 // Writes the image, and lets go of the update so that the tool can exit and the board can reboot.
 pub fn write_and_pause(edit board: Board, image: Image, start_anyway: Bool = false) {
@@ -42,44 +45,8 @@ pub fn carry_on(edit board: Board, report: BootReport) {
   board.print("  booted slot {report.slot.name}: {resumed.message()}")
   match take resumed {
     :nothing_saved => {}
-    :update(saved) => {
-      var update = take saved
-      update.record_boot(report)
-      match update.plan_burn(board.read_fuses()) {
-        :ready(burn) => burn_and_finish(edit board, burn, report.slot)
-        :refused(refused, reason) => {
-          abandon(edit board, refused)
-          board.erase_record()
-          fail reason
-        }
-      }
-    }
-    :part_burned(saved) => {
-      // The fresh read may be all that shows it to be part-burned, so save that at once.
-      var part = take saved
-      board.store(part.save(board.serial)) catch e { board.print("  not saved: {e}") }
-      part.record_boot(report)
-      row = board.read_fuses()
-      match part.plan_burn(row) {
-        :ready(burn) => burn_and_finish(edit board, burn, report.slot)
-        :refused(refused, reason) => {
-          board.print("  no mask: {reason}")
-          if is_settled(row, refused.target) {
-            refused.finish(row) catch e {
-              board.erase_record()
-              fail e
-            }
-
-            board.erase_record()
-          } else {
-            keep_for_next_boot(edit board, refused)
-          }
-
-          // A bad boot is a failure, even if every fuse took.
-          fail reason
-        }
-      }
-    }
+    :update(update) => carry_on_ordinary(edit board, update, report)
+    :part_burned(part) => carry_on_part_burned(edit board, part, report)
   }
 }
 
@@ -93,81 +60,98 @@ pub fn give_up(edit board: Board) {
     return board.print("  erased what couldn't be resumed: {e}")
   }
 
-  outcome = match take resumed {
-    :nothing_saved => "no update is saved"
+  match take resumed {
+    :nothing_saved => {
+      board.erase_record()
+      board.print("  no update is saved")
+    }
     :update(update) => {
-      abandon(edit board, update)
-      "abandoned the update"
+      abandon_and_erase(edit board, update)
+      board.print("  abandoned the update")
     }
     :part_burned(part) => {
-      part.finish(board.read_fuses()) catch e {
-        board.erase_record()
-        fail e
-      }
-
-      "finished the update, whose fuses had all taken"
+      finish_and_erase(edit board, :part_burned(part), board.read_fuses())
+      board.print("  finished the update, whose fuses had all taken")
     }
   }
+}
 
-  board.erase_record()
-  board.print("  {outcome}")
+fn carry_on_ordinary(edit board: Board, take update: Update, report: BootReport) {
+  update.record_boot(report)
+  match update.plan_burn(board.read_fuses()) {
+    :ready(burn) => burn_and_finish(edit board, burn, report.slot)
+    :refused(refused, reason) => {
+      abandon_and_erase(edit board, refused)
+      fail reason
+    }
+  }
+}
+
+fn carry_on_part_burned(edit board: Board, take part: PartBurned, report: BootReport) {
+  // The fresh read may be all that shows it to be part-burned, so save that at once.
+  try_to_save(edit board, part)
+  part.record_boot(report)
+  row = board.read_fuses()
+  match part.plan_burn(row) {
+    :ready(burn) => burn_and_finish(edit board, burn, report.slot)
+    :refused(refused, reason) => {
+      board.print("  no mask: {reason}")
+      finish_or_keep(edit board, refused, row)
+      fail reason  // A bad boot is a failure, even if every fuse took.
+    }
+  }
+}
+
+fn finish_or_keep(edit board: Board, take part: PartBurned, row: Row) {
+  if is_settled(row, part.target) {
+    finish_and_erase(edit board, :part_burned(part), row)
+  } else {
+    try_to_save(edit board, part)
+    let_go(:part_burned(part))
+  }
 }
 
 fn burn_and_finish(edit board: Board, take burn: Burn, new_slot: Slot) {
   // Switch slots first, since the boot loader may reject the old image once a fuse is burned.
   board.default_slot = new_slot
-  var refusal: Refusal? = none
-  for tries in 0..=3 {
-    // Save after each read, and burn nothing until the record says that the mask is out.
-    board.store(burn.save(board.serial)) catch e {
-      if not is_settled(burn.row, burn.target) {
-        let_go(burn)
-        fail e
-      }
-
-      board.print("  not saved: {e}")
-      break
-    }
-
-    if burn.mask == u128.zero or tries == 3 { break }
-    board.print("  burning 0x{burn.mask.hex(1)}")
-    board.burn(burn.mask)
-    burn.replan(board.read_fuses()) catch e { refusal = e }  // The mask is then zero.
-  }
-
-  // Decide and finish from the same read, since a second one might differ.
-  row = burn.row
-  if not is_settled(row, burn.target) {
-    let_go(burn)
-    if refusal is some(reason) { fail reason }
-    fail Misburn.wrong_row(row)
-  }
-
-  burn.finish(row) catch e {
-    board.erase_record()
+  burn_until_settled(edit board, edit burn) catch e {
+    let_go(:planned(burn))
     fail e
   }
 
-  board.erase_record()
+  // Finish from the read that was settled, since a second one might differ.
+  row = burn.row
+  finish_and_erase(edit board, :planned(burn), row)
 }
 
-fn keep_for_next_boot(edit board: Board, take part: PartBurned) {
-  serial = board.serial
-  match part.pause(serial, record => board.store(record)) {
-    :paused => {}
-    :not_stored(kept, reason) => {
-      board.print("  not saved: {reason}")
+// If this fails, the update has to be kept for the next boot.
+fn burn_until_settled(edit board: Board, edit burn: Burn) {
+  // Burn nothing until the record says that the mask is out, and save again after each read.
+  save_burn(edit board, burn)
+  var refusal: Refusal? = none
+  for _ in 0..max_tries {
+    if burn.mask == u128.zero { break }
+    board.print("  burning 0x{burn.mask.hex(1)}")
+    board.burn(burn.mask)
+    burn.replan(board.read_fuses()) catch e { refusal = e }  // The mask is then zero.
+    save_burn(edit board, burn)
+  }
 
-      // The next boot resumes from the record that's already there.
-      :paused = kept.pause<StorageFull>(serial, _ => {}) else panic("nothing can fail to be stored")
-    }
+  if is_settled(burn.row, burn.target) { return }
+  if refusal is some(reason) { fail reason }
+  fail Misburn.wrong_row(burn.row)
+}
+
+// A settled burn has nothing left to burn, so it can go on to its end without a new record.
+fn save_burn(edit board: Board, burn: Burn) {
+  board.store(burn.save(board.serial)) catch e {
+    if not is_settled(burn.row, burn.target) { fail e }
+    board.print("  not saved: {e}")
   }
 }
 
-// Stores nothing, so the next boot resumes from the record that's already there. Only call this
-// once you've tried to save the latest read.
-fn let_go(take burn: Burn) {
-  :paused = burn.pause<StorageFull>(u128.zero, _ => {}) else panic("nothing can fail to be stored")
+fn try_to_save(edit board: Board, part: PartBurned) {
+  board.store(part.save(board.serial)) catch e { board.print("  not saved: {e}") }
 }
 
 // No later boot could do better, since the row reads as the target or can't reach it. Until then,
@@ -175,6 +159,37 @@ fn let_go(take burn: Burn) {
 fn is_settled(row: Row, target: Int) -> Bool {
   row.decode() == :intact(target) or not row.can_reach(target)
 }
+
+fn abandon_and_erase(edit board: Board, take update: Update) {
+  abandon(edit board, update)
+  board.erase_record()
+}
+
+// The update ends even if `finish` fails, so its record is erased either way.
+fn finish_and_erase(edit board: Board, take update: Burning, row: Row) {
+  var misburn: Misburn? = none
+  match take update {
+    :planned(burn) => burn.finish(row) catch e { misburn = e }
+    :part_burned(part) => part.finish(row) catch e { misburn = e }
+  }
+
+  board.erase_record()
+  if misburn is some(reason) { fail reason }
+}
+
+// Pauses without storing anything, so the next boot resumes from the record that's already there.
+// Only call this once you've tried to save the latest read.
+fn let_go(take update: Burning) {
+  match take update {
+    :planned(burn) => { :paused = burn.pause(u128.zero, store_nothing) else never }
+    :part_burned(part) => { :paused = part.pause(u128.zero, store_nothing) else never }
+  }
+}
+
+// This can't fail, but `pause` only takes a function that names a failure type.
+fn store_nothing(_record: [u8]) fails NeverFails {}
+
+type NeverFails {}
 
 // If an update is saved, the boot was of its image, and was healthy.
 spec fn is_good_boot(report: BootReport, resumed: Resumed) -> Bool {

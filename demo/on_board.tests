@@ -2,7 +2,7 @@ import system { FakeStdout }
 import u128 { U128 }
 import /tests/plain { row_of_bits }
 import /tests/tool { confirmed_burn, good_boot, version_3 }
-import ./board { Troubles }
+import ./board { StorageFull, Troubles }
 import ./common { AlreadySaved }
 import ./helpers {
   Tool, after_power_cut, bad_boot, burns_of, burns_of_good_boot, forge_newer_format,

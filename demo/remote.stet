@@ -3,7 +3,7 @@
 import fuses { Burn }
 import u128
 import ./board { Board, Image }
-import ./common { abandon, no_abandoned_slot_is, start_and_write }
+import ./common { abandon, max_tries, no_abandoned_slot_is, start_and_write }
 
 pub fn install(edit board: Board, image: Image, start_anyway: Bool = false) {
   claim no_abandoned_slot_is(board.default_slot)
@@ -12,7 +12,7 @@ pub fn install(edit board: Board, image: Image, start_anyway: Bool = false) {
   }
 
   var burn = switch_and_plan(edit board, image, start_anyway)
-  for _ in 0..3 {
+  for _ in 0..max_tries {
     if burn.mask == u128.zero { break }
     Console.print("  burning 0x{burn.mask.hex(1)}")
     board.burn(burn.mask)
@@ -31,7 +31,7 @@ pub fn install_by_calls(edit board: Board, image: Image, start_anyway: Bool = fa
 
   var burn = switch_and_plan(edit board, image, start_anyway)
   var fruitless_calls = 0
-  while fruitless_calls < 3 {
+  while fruitless_calls < max_tries {
     calls = burn.driver_calls()
     call = calls.first() else break
     Console.print("  {call}")
