@@ -3,8 +3,28 @@ part of proved
 
 pub type Progress = waiting(Update) | burning(Burn) | part_burned(PartBurned)
 
-// A restart pauses the update, and resumes it with that read.
+// A read asks for a plan from that row. A restart pauses the update, and resumes it with that row.
 pub type Step = write | boot(BootReport) | read(Row) | restart(Row)
+
+// Only a restart uses the serial number. A burn takes no writes or boots, so those pass it by.
+fn take_step(take progress: Progress, step: Step, serial: U128 = u128.zero) -> Progress {
+  match step {
+    :write => match edit progress {
+      :waiting(update) => update.record_written()
+      :part_burned(part) => part.record_written()
+      :burning(_) => {}
+    }
+    :boot(report) => match edit progress {
+      :waiting(update) => update.record_boot(report)
+      :part_burned(part) => part.record_boot(report)
+      :burning(_) => {}
+    }
+    :read(row) => return plan_from(take progress, row)
+    :restart(row) => return restart(take progress, serial, row)
+  }
+
+  progress
+}
 
 fn plan_from(take progress: Progress, row: Row) -> Progress {
   match take progress {

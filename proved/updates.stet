@@ -1,14 +1,28 @@
-// The rules that hold over the whole life of an update.
+// The rules that hold over the whole life of an update. `take_step` is the one way to move it on.
+// The fewer kinds of step that a function here allows, the more exactly it can say what they give:
+// - `after_writes_and_boots` says when an update is confirmed, and what its first mask leaves.
+//   That's rules 4 to 6 in NOTES.md.
+// - `after_reads` goes on from a confirmed update, and says which mask its reads leave and when
+//   `finish` succeeds. That's rules 3, 4 and 8.
+// - `after_steps` and `after_resuming` allow any step, restarts included. They say that no fuse is
+//   forgotten, no mask comes without a good boot, and no burn can be abandoned, as in
+//   rules 9 to 11.
 part of proved
 
-pub type Event = write | boot(BootReport)
+// Starts an update, takes any writes and boots, and plans it from `row`. Returns the row that its
+// mask would leave, or none if it was refused.
+pub fn after_writes_and_boots(
+  first_read: Row,
+  target: Int,
+  running: Slot,
+  steps: [Step],
+  row: Row,
+) -> Row? {
+  require every step in steps { step is (:write | :boot(_)) }
 
-// Takes an update through any events, and returns the row that its mask would leave, or none if it
-// was refused.
-pub fn run_update(first_read: Row, target: Int, running: Slot, events: [Event], row: Row) -> Row? {
   spec good_boot =
-    Event.boot(BootReport { slot: running.other(), version: target, is_healthy: true })
-  spec is_confirmed = events.has(:write) and events.last() == good_boot
+    Step.boot(BootReport { slot: running.other(), version: target, is_healthy: true })
+  spec is_confirmed = steps.has(:write) and steps.last() == good_boot
 
   // The board is never locked out of its old image unless the new one has run.
   claim if succeeds and result is not none { is_confirmed }
@@ -30,28 +44,29 @@ pub fn run_update(first_read: Row, target: Int, running: Slot, events: [Event], 
     result is not none
   }
 
-  var update = Update.start(first_read, target, running) catch _ { return none }
-  for at, event in events {
-    invariant update.is_written() == events[..at].has(:write)
-    invariant update.is_confirmed()
-      == (events[..at].has(:write) and events[..at].last() == good_boot)
+  update = Update.start(first_read, target, running) catch _ { return none }
+  var progress = Progress.waiting(take update)
+  for at, step in steps {
+    invariant progress is :waiting(_) and progress.fuses_seen() == first_read
+    invariant Step.boot(progress.good_boot()) == good_boot
+    invariant progress.is_written() == steps[..at].has(:write)
+    invariant progress.is_confirmed()
+      == (steps[..at].has(:write) and steps[..at].last() == good_boot)
 
-    match event {
-      :write => update.record_written()
-      :boot(report) => update.record_boot(report)
-    }
+    progress = take_step(take progress, step)
   }
 
-  match update.plan_burn(row) {
-    :ready(burn) => {
+  match take_step(take progress, :read(row)) {
+    :waiting(refused) => {
+      refused.abandon()
+      none
+    }
+    :burning(burn) => {
       after = row.after_burning(burn.mask)
       burn.finish(after)
       after
     }
-    :refused(refused, _) => {
-      refused.abandon()
-      none
-    }
+    :part_burned(_) => panic("only resuming makes an update part-burned")
   }
 }
 
@@ -63,7 +78,7 @@ pub data Outcome {
 // Confirms an update, and plans it from each read in turn, whatever is refused on the way: by
 // `plan_burn` until there's a mask, and then by `replan`. If it got one, it finishes with
 // `read_back`.
-pub fn outcome_of_reads(first_read: Row, target: Int, reads: [Row], read_back: Row) -> Outcome {
+pub fn after_reads(first_read: Row, target: Int, reads: [Row], read_back: Row) -> Outcome {
   spec is_last_good = reads.last() is some(last)
     and is_reachable(last.bits, target)
     and covers(last, first_read)
@@ -113,7 +128,7 @@ pub fn outcome_of_reads(first_read: Row, target: Int, reads: [Row], read_back: R
       :part_burned(_) => false
     }
 
-    progress = plan_from(take progress, row)
+    progress = take_step(take progress, :read(row))
   }
 
   match take progress {
@@ -150,20 +165,7 @@ pub fn after_steps(take first: Progress, serial: U128, steps: [Step]) -> Progres
     invariant covers(progress.fuses_seen(), (old first).fuses_seen())
     invariant every earlier in steps[..at] { knows_fuses(progress.fuses_seen(), earlier) }
 
-    match step {
-      :write => match edit progress {
-        :waiting(update) => update.record_written()
-        :part_burned(part) => part.record_written()
-        :burning(_) => {}
-      }
-      :boot(report) => match edit progress {
-        :waiting(update) => update.record_boot(report)
-        :part_burned(part) => part.record_boot(report)
-        :burning(_) => {}
-      }
-      :read(row) => { progress = plan_from(take progress, row) }
-      :restart(row) => { progress = restart(take progress, serial, row) }
-    }
+    progress = take_step(take progress, step, serial)
   }
 
   progress
