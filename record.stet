@@ -1,5 +1,5 @@
 // The 64 bytes that carry an update across a reboot. One firmware writes them and the next reads
-// them, so a change to the layout in README.md needs a new format number.
+// them, so a change to the layout in REFERENCE.md needs a new format number.
 import crc
 import u128 { U128 }
 import ./row { Row, Version }
@@ -120,8 +120,8 @@ fn load_le128(bytes: [u8], at: Size) -> U128 {
   U128 { high: bytes.load_le64(at + 8), low: bytes.load_le64(at) }
 }
 
-// The claims are written in these terms, which take their numbers from README.md and not from the
-// code's constants.
+// The claims are written in these terms, which take their numbers from REFERENCE.md and not from
+// the code's constants.
 
 pub spec fn is_blank(bytes: [u8]) -> Bool {
   (every byte in bytes { byte == 0x00 }) or every byte in bytes { byte == 0xff }

@@ -16,7 +16,7 @@ const written = Record {
 const sample = written.encode()
 
 // The checks in these two samples came from zlib.
-test "a record has the bytes that README.md gives" {
+test "a record has the bytes that REFERENCE.md gives" {
   expect codec.hex(written.encode())
     == "0162050100{"07".pad_end(32, '0')}{"07".pad_end(32, '0')}{"00".repeat(23)}0f45a2af"
 }

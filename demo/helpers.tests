@@ -95,7 +95,7 @@ pub fn saved_on(board: Board) -> Saved {
   saved
 }
 
-// Where README.md puts the record's fields.
+// Where REFERENCE.md puts the record's fields.
 const format_at = 0
 pub const spare_at = 1
 pub const target_at = 2

@@ -55,7 +55,7 @@ pub fn forged(record: [u8], changes: [(Int, u8)]) -> List<u8> {
   with_check(body)
 }
 
-// Ends a record with its check, which is worked out a bit at a time, as README.md describes it.
+// Ends a record with its check, which is worked out a bit at a time, as REFERENCE.md describes it.
 fn with_check(body: [u8]) -> List<u8> {
   var register = u32(0xffff_ffff)
   for byte in body {
