@@ -48,7 +48,8 @@ These are the ones that neither SPEC.md nor README.md gives.
 **The demo's tools**
 - Before a tool writes an image, it makes the running slot the default, even if it's unhealthy.
 - The running image's health is whatever its latest boot reported, even a boot of an unexpected version.
-- If a fuse hasn't taken after three burns in one run of a tool, the tool fails as `wrong_row`.
+- `install` burns at most three masks, as does the on-board tool at each boot. If a fuse still hasn't taken,
+  they fail as `wrong_row`.
 - The on-board tool goes by its latest read to tell whether the row can reach the target. So if only an
   earlier read showed a fuse past it, each boot fails as `fuse_cleared` until a person gives up.
 - If a bad boot also has full storage, the on-board tool fails with what was wrong with the boot.

@@ -4,7 +4,8 @@
 import fuses { Slot, Update }
 import ./board { Board, Image }
 
-// A fuse that hasn't taken after this many burns may never take, so a tool stops trying.
+// Some fuses never take. So a tool stops after this many masks, or after this many driver calls in
+// a row that burn nothing new.
 pub const max_tries = 3
 
 pub data AlreadySaved {}
